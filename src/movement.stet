@@ -43,16 +43,16 @@ pub Movement is Equal
 
 pub fn Movement.blank() -> Movement { Movement { marks: [:blank; cell_count] } }
 
-// Reads five rows such as ". s S . j", in which s is a step, S a slide and j a jump.
+// Reads five rows such as ".sS.j", from the top, in which s is a step, S a slide and j a jump.
 pub fn Movement.from_picture(picture: Str) -> Movement {
   var movement = Movement.blank()
-  for cell, symbol in picture.words().list() {
+  for cell, symbol in picture.bytes.filter(byte => not byte.is_space()) {
     mark: Mark = match symbol {
-      "." => :blank
-      "s" => :step
-      "S" => :slide
-      "j" => :jump
-      else => panic("{symbol} isn't a mark")
+      '.' => :blank
+      's' => :step
+      'S' => :slide
+      'j' => :jump
+      else => panic("{Char(symbol)} isn't a mark")
     }
 
     movement.set(cell, mark)

@@ -1,0 +1,51 @@
+// What the pieces attack. Throughout, `guess` is the unknown piece's movement table.
+import ./board { Board, Square, board_width, column_of, distance, row_of, square_count }
+import ./movement { Movement, Offset }
+import ./piece { Side }
+
+// Where `to` lies as it's seen by a piece of this side on `from`.
+fn offset_between(side: Side, from: Square, to: Square) -> Offset {
+  right = column_of(to) - column_of(from)
+  up = row_of(from) - row_of(to)
+  match side {
+    :attacker => Offset { right, forward: up }
+    :defender => Offset { right: -right, forward: -up }
+  }
+}
+
+// Whether the squares share a rank, a file or a diagonal, with nothing between them.
+fn is_open_line(board: Board, from: Square, to: Square) -> Bool {
+  across = column_of(to) - column_of(from)
+  down = row_of(to) - row_of(from)
+  if across != 0 and down != 0 and across.abs() != down.abs() { return false }
+
+  stride = down.sign() * board_width + across.sign()
+  for steps in 1..distance(from, to) {
+    if not board.is_empty_at(from + steps * stride) { return false }
+  }
+
+  true
+}
+
+// Whether there's a piece on `from` whose table takes it to `to`, whoever stands there.
+pub fn reaches(board: Board, guess: Movement, from: Square, to: Square) -> Bool {
+  mover = board.squares[from] else return false
+  moves = mover.kind.movement(guess)
+  offset = offset_between(mover.side, from, to)
+  if moves.mark_at(offset) is not :blank { return true }
+
+  direction = Offset { right: offset.right.sign(), forward: offset.forward.sign() }
+  moves.mark_at(direction) is :slide and is_open_line(board, from, to)
+}
+
+pub fn threatens(board: Board, guess: Movement, from: Square, to: Square) -> Bool {
+  board.has_side_at(:attacker, from) and reaches(board, guess, from, to)
+}
+
+pub fn is_king_attacked(board: Board, guess: Movement) -> Bool {
+  for from in 0..square_count {
+    if threatens(board, guess, from, board.king) { return true }
+  }
+
+  false
+}
