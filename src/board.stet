@@ -49,3 +49,13 @@ pub fn Board.place(edit self, square: Square, placed: Piece) {
 
   @squares[square] = placed
 }
+
+// The position after a move, which captures whatever stood on its last square.
+pub fn Board.after(self, move: Move) -> Board {
+  require not @is_empty_at(move.from) and move.to != @king
+
+  var squares = @squares
+  squares[move.to] = @squares[move.from]
+  squares[move.from] = none
+  Board { squares, king: if move.from == @king { move.to } else { @king } }
+}

@@ -1,5 +1,7 @@
-// Boards and tables for tests, written as pictures.
+// Boards and tables for tests, from pictures or at random.
+import random
 import ./board { Board, Square, square_count, square_name }
+import ./movement { Movement, cell_count }
 import ./piece { Kind, Piece }
 
 // Reads five rows from the top. Capitals and ? are attackers. Small letters are defenders, and so
@@ -25,4 +27,24 @@ pub fn square_named(name: Str) -> Square {
   }
 
   panic("{name} isn't a square")
+}
+
+// Anything from a lone king to a full board, with more attackers than defenders.
+pub fn random_board(edit rng: random.Rng) -> Board {
+  var board = Board.with_king(rng.below(square_count))
+  kinds = Kind.all.filter(kind => kind is not :king) + [:unknown, :unknown]
+  for _ in 0..rng.below(40) {
+    square = rng.below(square_count)
+    side: piece.Side = if rng.chance(0.6) { :attacker } else { :defender }
+    kind = kinds[rng.below(kinds.size)]
+    if board.is_empty_at(square) { board.place(square, Piece { side, kind }) }
+  }
+
+  board
+}
+
+pub fn random_movement(edit rng: random.Rng) -> Movement {
+  var movement = Movement.blank()
+  for _ in 0..rng.below(30) { movement.cycle(rng.below(cell_count)) }
+  movement
 }

@@ -1,7 +1,10 @@
-// What the pieces attack. Throughout, `guess` is the unknown piece's movement table.
-import ./board { Board, Square, board_width, column_of, distance, row_of, square_count }
+// What the pieces attack, and whether the king can get away. It's always the defenders' turn.
+// Throughout, `guess` is the unknown piece's movement table.
+import ./board { Board, Move, Square, board_width, column_of, distance, row_of, square_count }
 import ./movement { Movement, Offset }
 import ./piece { Side }
+
+pub type Verdict = safe | check | checkmate
 
 // Where `to` lies as it's seen by a piece of this side on `from`.
 fn offset_between(side: Side, from: Square, to: Square) -> Offset {
@@ -48,4 +51,40 @@ pub fn is_king_attacked(board: Board, guess: Movement) -> Bool {
   }
 
   false
+}
+
+// Whether a defender can make this move, and the king isn't attacked afterward.
+pub fn is_legal_reply(board: Board, guess: Movement, move: Move) -> Bool {
+  board.has_side_at(:defender, move.from)
+    and not board.has_side_at(:defender, move.to)
+    and reaches(board, guess, move.from, move.to)
+    and not is_king_attacked(board.after(move), guess)
+}
+
+pub fn legal_replies(board: Board, guess: Movement) -> List<Move> {
+  var replies = List<Move>()
+  for from in 0..square_count {
+    for to in 0..square_count {
+      if is_legal_reply(board, guess, Move { from, to }) { replies.push(Move { from, to }) }
+    }
+  }
+
+  replies
+}
+
+// This stops at the first reply, which matters to a search through many tables.
+fn has_legal_reply(board: Board, guess: Movement) -> Bool {
+  for from in 0..square_count {
+    if not board.has_side_at(:defender, from) { continue }
+    for to in 0..square_count {
+      if is_legal_reply(board, guess, Move { from, to }) { return true }
+    }
+  }
+
+  false
+}
+
+pub fn judge(board: Board, guess: Movement) -> Verdict {
+  if not is_king_attacked(board, guess) { return :safe }
+  if has_legal_reply(board, guess) { :check } else { :checkmate }
 }

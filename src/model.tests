@@ -1,0 +1,89 @@
+// A slow, plain shogi for tests to compare with. It walks each piece's moves over a map of the
+// board, and calls none of the program's rules.
+import ./board { Board }
+import ./movement { Movement }
+import ./piece { Kind, Piece, Side }
+
+type Point = (Int, Int)  // column, row
+type Position = Map<Point, Piece>
+
+// A way to move, for a piece that faces the top, where rows count down.
+data Way { column: Int, row: Int, repeats: Bool }
+
+fn ways(points: [Point], repeats: Bool) -> List<Way> {
+  points.map(((column, row)) => Way { column, row, repeats })
+}
+
+fn ways_of(kind: Kind, guess: Movement) -> List<Way> {
+  straight = [(0, -1), (0, 1), (-1, 0), (1, 0)]
+  diagonal = [(-1, -1), (1, -1), (-1, 1), (1, 1)]
+  match kind {
+    :king => ways(straight, false) + ways(diagonal, false)
+    :rook => ways(straight, true)
+    :bishop => ways(diagonal, true)
+    :gold => ways(straight, false) + ways([(-1, -1), (1, -1)], false)
+    :silver => ways(diagonal, false) + ways([(0, -1)], false)
+    :knight => ways([(-1, -2), (1, -2)], false)
+    :lance => ways([(0, -1)], true)
+    :pawn => ways([(0, -1)], false)
+    :unknown => {
+      var found = List<Way>()
+      for cell, mark in guess.marks {
+        if mark is :blank { continue }
+        found.push(Way { column: cell % 5 - 2, row: cell / 5 - 2, repeats: mark is :slide })
+      }
+
+      found
+    }
+  }
+}
+
+fn moves_of(position: Position, side: Side, guess: Movement) -> List<(Point, Point)> {
+  var moves = List<(Point, Point)>()
+  facing = if side is :attacker { 1 } else { -1 }
+  for from, mover in position {
+    if mover.side != side { continue }
+    for way in ways_of(mover.kind, guess) {
+      var to = from
+      loop {
+        to = (to.0 + facing * way.column, to.1 + facing * way.row)
+        if not (0 <= to.0 < 5 and 0 <= to.1 < 5) { break }
+        if position.get(to)?.side != side { moves.push_unique((from, to)) }
+        if position.has(to) or not way.repeats { break }
+      }
+    }
+  }
+
+  moves
+}
+
+fn can_take_king(position: Position, guess: Movement) -> Bool {
+  moves_of(position, :attacker, guess).any(((_, to)) => position.get(to)?.kind == :king)
+}
+
+fn position_of(board: Board) -> Position {
+  var position = Position()
+  for square, standing in board.squares {
+    if standing is some(found) { position[(square % 5, square / 5)] = found }
+  }
+
+  position
+}
+
+// The defenders' legal moves, as sorted pairs of squares.
+pub fn replies(board: Board, guess: Movement) -> List<(Int, Int)> {
+  position = position_of(board)
+  var found = List<(Int, Int)>()
+  for (from, to) in moves_of(position, :defender, guess) {
+    var next = copy position
+    next[to] = next.swap_remove(from) else panic("nothing moved")
+    if not can_take_king(next, guess) { found.push((from.1 * 5 + from.0, to.1 * 5 + to.0)) }
+  }
+
+  found.sorted()
+}
+
+pub fn verdict(board: Board, guess: Movement) -> Str {
+  if not can_take_king(position_of(board), guess) { return "safe" }
+  if replies(board, guess).is_empty() { "checkmate" } else { "check" }
+}
