@@ -67,6 +67,12 @@ pub fn Movement.set(edit self, cell: Cell, mark: Mark) {
   @marks[cell] = mark
 }
 
+pub fn Movement.with_mark(self, cell: Cell, mark: Mark) -> Movement {
+  var changed = self
+  changed.set(cell, mark)
+  changed
+}
+
 pub fn Movement.mark_at(self, offset: Offset) -> Mark {
   if cell_at(offset) is some(cell) { @marks[cell] } else { :blank }
 }
