@@ -44,10 +44,12 @@ pub fn Board.has_side_at(self, side: piece.Side, square: Square) -> Bool {
   @squares[square] is some(standing) and standing.side == side
 }
 
-pub fn Board.place(edit self, square: Square, placed: Piece) {
+pub fn Board.with_piece(self, square: Square, placed: Piece) -> Board {
   require @is_empty_at(square) and placed.kind is not :king
 
-  @squares[square] = placed
+  var squares = @squares
+  squares[square] = placed
+  Board { squares, king: @king }
 }
 
 // The position after a move, which captures whatever stood on its last square.
@@ -58,4 +60,12 @@ pub fn Board.after(self, move: Move) -> Board {
   squares[move.to] = @squares[move.from]
   squares[move.from] = none
   Board { squares, king: if move.from == @king { move.to } else { @king } }
+}
+
+pub fn Board.without(self, square: Square) -> Board {
+  require square != @king
+
+  var squares = @squares
+  squares[square] = none
+  Board { squares, king: @king }
 }

@@ -15,7 +15,7 @@ pub fn board_of(picture: Str) -> Board {
     letter = if symbol == '!' { "?" } else { "{Char(symbol)}".upper_ascii() }
     kind = Kind.all.first_where(each => each.letter == letter) else panic("{letter} isn't a piece")
     side: piece.Side = if symbol is 'a'..='z' | '!' { :defender } else { :attacker }
-    board.place(square, Piece { side, kind })
+    board = board.with_piece(square, Piece { side, kind })
   }
 
   board
@@ -37,7 +37,7 @@ pub fn random_board(edit rng: random.Rng) -> Board {
     square = rng.below(square_count)
     side: piece.Side = if rng.chance(0.6) { :attacker } else { :defender }
     kind = kinds[rng.below(kinds.size)]
-    if board.is_empty_at(square) { board.place(square, Piece { side, kind }) }
+    if board.is_empty_at(square) { board = board.with_piece(square, Piece { side, kind }) }
   }
 
   board
