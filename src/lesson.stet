@@ -1,0 +1,49 @@
+// The teacher's course: what each puzzle asks for, by its number.
+import ./composer { Extras }
+import ./movement { Mark }
+import ./rules { Verdict }
+
+// Puzzles count from 1.
+pub type PuzzleNumber = Int where it >= 1
+
+pub table Lesson | par: Size | board_count: Size | title: Str    | advice: Str {
+  first_steps    | 2         | 3                 | "First steps" | "This piece has lost its name. Mark its steps in the table until every board comes out as I have labeled it."
+  more_steps     | 3         | 4                 | "More steps"  | "To make checkmate, cover every escape. To make only check, leave one open."
+  slides         | 3         | 4                 | "Slides"      | "Mark a step again and it becomes a slide, which runs until it meets a piece."
+  jumps          | 4         | 5                 | "Jumps"       | "The outer cells of the table are jumps. Nothing can block those."
+  pairs          | 5         | 6                 | "A pair"      | "Two pieces may share the one table. Which of them should do the work?"
+  both_sides     | 6         | 6                 | "Both sides"  | "Now the king may have one too, facing you. Each mark you make helps it as well."
+}
+
+pub table lesson_for(number: PuzzleNumber) -> Lesson {
+  1      => :first_steps
+  2      => :more_steps
+  3..=4  => :slides
+  5..=7  => :jumps
+  8..=11 => :pairs
+  else   => :both_sides
+}
+
+// The kinds of mark in the teacher's table, which has at least one of the last kind.
+pub fn Lesson.marks(self) -> List<Mark> {
+  match self {
+    :first_steps | :more_steps => [:step]
+    :slides => [:step, :slide]
+    :jumps | :pairs | :both_sides => [:step, :slide, :jump]
+  }
+}
+
+// The most unknown pieces that a board may have, besides the one that gives check.
+pub fn Lesson.extras(self) -> Extras {
+  match self {
+    :first_steps | :more_steps | :slides | :jumps => Extras { attackers: 0, defenders: 0 }
+    :pairs => Extras { attackers: 1, defenders: 0 }
+    :both_sides => Extras { attackers: 1, defenders: 1 }
+  }
+}
+
+// A label for each board. Every puzzle has all three.
+pub fn Lesson.labels(self) -> List<Verdict> {
+  all: List<Verdict> = [:checkmate, :check, :safe, :checkmate, :check, :checkmate]
+  copy all[..@board_count]
+}

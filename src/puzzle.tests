@@ -1,0 +1,32 @@
+import ./model
+
+// Whether the plain model gives every board its label.
+fn model_accepts(puzzle: Puzzle, guess: Movement) -> Bool {
+  puzzle.examples.all(example => model.verdict(example.board, guess) == example.label.name)
+}
+
+test "every lesson's puzzles are solved by their own table, and not by an empty one" {
+  set_time_limit(120s)
+  puzzle = Puzzle.generate(each(0, 7, Int.max_value()), each(1, 2, 3, 5, 8, 12, Int.max_value()))
+  expect model_accepts(puzzle, puzzle.answer)
+  expect not model_accepts(puzzle, Movement.blank())
+  expect puzzle.par() == puzzle.lesson.par
+  expect puzzle.examples.size == puzzle.lesson.board_count
+  expect Set.of(puzzle.examples.map(example => example.label)).size == 3
+  expect puzzle.answer.marks.all(mark => mark is :blank or puzzle.lesson.marks().has(mark))
+}
+
+test "the model finds no table with fewer marks than par" {
+  puzzle = Puzzle.generate(each(0..5), each(2, 3))
+  expect puzzle.par() == 3
+  for one_mark in neighbors_of(Movement.blank()) {
+    expect not model_accepts(puzzle, one_mark)
+    for other in neighbors_of(one_mark) { expect not model_accepts(puzzle, other) }
+  }
+}
+
+test "a seed and a number decide the puzzle" {
+  expect Puzzle.generate(5, 3) == Puzzle.generate(5, 3)
+  expect Puzzle.generate(5, 3) != Puzzle.generate(5, 4)
+  expect Puzzle.generate(5, 3) != Puzzle.generate(6, 3)
+}
