@@ -7,7 +7,7 @@ import ./piece { Side }
 pub type Verdict = safe | check | checkmate
 
 // Where `to` lies as it's seen by a piece of this side on `from`.
-fn offset_between(side: Side, from: Square, to: Square) -> Offset {
+pub fn offset_between(side: Side, from: Square, to: Square) -> Offset {
   right = column_of(to) - column_of(from)
   up = row_of(from) - row_of(to)
   match side {

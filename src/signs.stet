@@ -1,0 +1,41 @@
+// What each square of a board is shown as: threatened, a way out for the king, or neither.
+import ./board { Board, Move, Square, distance, square_count }
+import ./movement { Movement }
+import ./rules { is_king_attacked, is_legal_reply, threatens }
+
+pub type Sign =
+  | quiet
+  | known_threat    // Only known pieces attack it.
+  | unknown_threat  // An unknown piece attacks it.
+  | escape          // The king can move there.
+  | rescue          // Another defender can end a check there, by a capture or a block.
+
+pub fn sign_at(board: Board, guess: Movement, square: Square) -> Sign {
+  king_move = Move { from: board.king, to: square }
+  if is_legal_reply(board, guess, king_move) { return :escape }
+  if is_king_attacked(board, guess) and has_reply_to(board, guess, square) { return :rescue }
+
+  // The square behind the king is no escape from a slide, so it's shown as it would be if the king
+  // stepped there.
+  is_kings_step = distance(board.king, square) == 1 and not board.has_side_at(:defender, square)
+  threat_to(if is_kings_step { board.after(king_move) } else { board }, guess, square)
+}
+
+fn has_reply_to(board: Board, guess: Movement, to: Square) -> Bool {
+  for from in 0..square_count {
+    if is_legal_reply(board, guess, Move { from, to }) { return true }
+  }
+
+  false
+}
+
+fn threat_to(board: Board, guess: Movement, square: Square) -> Sign {
+  var sign: Sign = :quiet
+  for from in 0..square_count {
+    if not threatens(board, guess, from, square) { continue }
+    if board.squares[from]?.kind == :unknown { return :unknown_threat }
+    sign = :known_threat
+  }
+
+  sign
+}
