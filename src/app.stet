@@ -1,12 +1,22 @@
 // What the player has done so far, and what they can do next. It knows nothing about the screen.
-import ./movement { Cell, Movement, Offset, cell_at, offset_of }
+import ./attempt { Attempt }
+import ./lesson { PuzzleNumber }
+import ./movement { Cell, Offset, cell_at, offset_of }
+import ./puzzle { Puzzle }
 
 // The cell straight ahead of the piece.
 const first_cursor = 7
 
-pub type App { pub readonly movement: Movement, pub readonly cursor: Cell = first_cursor }
+pub type App {
+  pub readonly seed: Int,
+  pub readonly number: PuzzleNumber,
+  pub attempt: Attempt,
+  pub readonly cursor: Cell = first_cursor,
+}
 
-pub fn App.new() -> App { App { movement: Movement.blank() } }
+pub fn App.new(seed: Int, number: PuzzleNumber) -> App {
+  App { seed, number, attempt: Attempt.new(Puzzle.generate(seed, number)) }
+}
 
 // The cursor stays where it is at the edge of the table.
 pub fn App.move_cursor(edit self, right: Int, forward: Int) {
@@ -14,7 +24,3 @@ pub fn App.move_cursor(edit self, right: Int, forward: Int) {
   moved = Offset { right: now.right + right, forward: now.forward + forward }
   if cell_at(moved) is some(cell) { @cursor = cell }
 }
-
-pub fn App.cycle_mark(edit self) { @movement.cycle(@cursor) }
-
-pub fn App.erase_mark(edit self) { @movement.set(@cursor, :blank) }

@@ -7,10 +7,19 @@ import screen_io { ScreenIo }
 import terminal
 import extra/term_ui as ui
 import ./app { App }
+import ./lesson { PuzzleNumber }
 import ./view
 
 // Invent the Missing Piece: a shogi puzzle.
-data Options is cli.Cli {}
+data Options {
+  seed: Int?,                // set the same puzzles as another run with this seed
+  puzzle: PuzzleNumber = 1,  // start at puzzle N
+}
+
+Options is cli.Cli
+
+// A fresh seed is short enough to pass on to a friend.
+const fresh_seeds = 1_000_000
 
 // How long the program has to finish after a signal such as SIGTERM.
 const time_to_stop = 5s
@@ -29,8 +38,8 @@ fn run_on_screen(edit app: App) -> ui.Ending {
 }
 
 fn main() -> u8 {
-  _ = cli.read<Options>("missing-piece") catch e { return cli.report(e) }
-  var app = App.new()
+  options = cli.read<Options>("missing-piece") catch e { return cli.report(e) }
+  var app = App.new(options.seed else Random.below(fresh_seeds), options.puzzle)
   ending = run_on_screen(edit app) catch e {
     return io.report(1, "missing-piece: can't use the terminal: {e}")
   }

@@ -2,6 +2,7 @@
 import extra/tui { Frame, Style }
 import ./movement { Cell, Movement, cell_count, grid_width, offset_of }
 import ./palette
+import ./piece { Kind }
 
 const cell_width = 3
 
@@ -24,12 +25,18 @@ pub fn draw(
   left: Int,
   top: Int,
   movement: Movement,
-  letter: Str,
+  kind: Kind,
   cursor: Cell? = none,
 ) {
+  piece_style = if kind is :unknown {
+    palette.unknown_piece(:attacker)
+  } else {
+    palette.known_piece(:attacker)
+  }
+
   for cell in 0..cell_count {
     (content, style): (Text, Style) = if cell == cell_count / 2 {
-      (letter, if letter == "?" { palette.unknown_piece } else { palette.known_piece })
+      (kind.letter, piece_style)
     } else if movement.marks[cell] is :blank {
       (symbol(movement, cell), palette.empty_square)
     } else {

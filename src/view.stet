@@ -2,8 +2,11 @@
 import extra/term_ui as ui
 import extra/tui { Frame, Key }
 import ./app { App }
-import ./movement_view
 import ./palette
+import ./puzzle_view
+
+const page_columns = 80
+const page_rows = 24
 
 // This runs again after every key, so the state changes only inside the handler.
 pub fn show(edit app: App) {
@@ -18,8 +21,8 @@ fn press(edit app: App, key: Key) -> Bool {
     :right | :char('l') => app.move_cursor(1, 0)
     :up | :char('k') => app.move_cursor(0, 1)
     :down | :char('j') => app.move_cursor(0, -1)
-    :char(' ') | :enter => app.cycle_mark()
-    :char('x') | :backspace | :delete => app.erase_mark()
+    :char(' ') | :enter => app.attempt.cycle_mark(app.cursor)
+    :char('x') | :backspace | :delete => app.attempt.erase_mark(app.cursor)
     :char('q') => ui.quit()
     else => return false
   }
@@ -27,10 +30,15 @@ fn press(edit app: App, key: Key) -> Bool {
   true
 }
 
+// The page has a fixed size, and sits in the middle of a larger terminal.
 fn draw(edit frame: Frame, app: App) {
-  frame.put(1, 0, "Invent the Missing Piece", palette.heading)
-  frame.put(1, 2, "How ? moves", palette.heading)
-  movement_view.draw(edit frame, 1, 4, app.movement, "?", app.cursor)
-  frame.put(1, 9, app.movement.mark_count().with_noun("mark", "marks"), palette.plain)
-  frame.put(1, 23, "arrows move  space mark  q quit", palette.muted)
+  if frame.columns < page_columns or frame.rows < page_rows {
+    frame.put(0, 0, "Make the terminal {page_columns}×{page_rows},", palette.plain)
+    frame.put(0, 1, "or press q to quit.", palette.plain)
+    return
+  }
+
+  var page = Frame.new((page_columns, page_rows))
+  puzzle_view.draw(edit page, app)
+  frame.put_frame((frame.columns - page_columns) / 2, (frame.rows - page_rows) / 2, page)
 }

@@ -1,0 +1,54 @@
+// Draws the page that a puzzle is played on: the table at the left, and the boards beside it.
+import extra/tui { Frame }
+import ./app { App }
+import ./board_view { sign_look }
+import ./movement_view
+import ./palette
+import ./signs { Sign }
+
+const boards_per_row = 3
+
+pub fn draw(edit page: Frame, app: App) {
+  puzzle = app.attempt.puzzle
+  guess = app.attempt.guess
+  page.put(1, 0, "Invent the Missing Piece", palette.heading)
+  place = "Puzzle {app.number}: {puzzle.lesson.title}"
+  page.put(page.columns - 2 - place.size, 0, place, palette.plain)
+
+  page.put(1, 2, "HOW ? MOVES", palette.heading)
+  page.put(5, 3, "forward", palette.muted)
+  movement_view.draw(edit page, 1, 4, guess, :unknown, app.cursor)
+  page.put(
+    1,
+    9,
+    "{guess.mark_count().with_noun("mark", "marks")}, par {puzzle.par()}",
+    palette.plain,
+  )
+  draw_legend(edit page, 1, 11)
+
+  for index, example in puzzle.examples {
+    left = 23 + index % boards_per_row * 19
+    top = 2 + index / boards_per_row * 9
+    board_view.draw(edit page, left, top, index + 1, example, guess, app.cursor)
+  }
+
+  page.put(1, 23, "arrows move  space mark  q quit", palette.muted)
+}
+
+fn draw_legend(edit page: Frame, left: Int, top: Int) {
+  page.put(left, top, "● step   ↑ slide", palette.muted)
+  page.put(left, top + 1, "◆ jump", palette.muted)
+  page.put(left, top + 2, "▲ yours  ▽ king's", palette.muted)
+  meanings: List<(Sign, Str)> = [
+    (:unknown_threat, "? attacks"),
+    (:known_threat, "others attack"),
+    (:escape, "king's escape"),
+    (:rescue, "take or block"),
+  ]
+
+  for row, (sign, meaning) in meanings {
+    (symbol, style) = sign_look(sign)
+    page.put(left, top + 4 + row, " {symbol} ", style)
+    page.put(left + 4, top + 4 + row, meaning, palette.muted)
+  }
+}
