@@ -39,7 +39,9 @@ pub fn draw(
   for square in 0..square_count {
     column = left + column_of(square) * square_width
     row = top + 2 + row_of(square)
-    frame.put_row(column, row, square_runs(example.board, guess, cursor, square))
+    sign = sign_at(example.board, guess, square)
+    is_aimed = is_aimed_at(example.board, cursor, square)
+    draw_square(edit frame, column, row, example.board.squares[square], sign, is_aimed)
   }
 
   verdict = judge(example.board, guess)
@@ -51,18 +53,29 @@ pub fn draw(
 }
 
 // A piece is drawn as its side, its letter and the square's sign.
-fn square_runs(board: Board, guess: Movement, cursor: Cell, square: Square) -> List<tui.Run> {
-  sign = sign_at(board, guess, square)
+fn draw_square(
+  edit frame: Frame,
+  column: Int,
+  row: Int,
+  piece: Piece?,
+  sign: Sign,
+  is_aimed: Bool,
+) {
   (symbol, sign_style) = sign_look(sign)
-  style = if is_aimed_at(board, cursor, square) { palette.aimed_at(sign_style) } else { sign_style }
-  standing = board.squares[square] else return [tui.Run { text: " {symbol} ", style }]
+  style = if is_aimed { palette.aimed_at(sign_style) } else { sign_style }
+  standing = piece else {
+    frame.put(column, row, " {symbol} ", style)
+    return
+  }
 
-  suffix = if sign is :quiet { " " } else if square == board.king { "!" } else { symbol }
   name = "{if standing.side is :attacker { "▲" } else { "▽" }}{standing.kind.letter}"
-  [tui.Run { text: name, style: piece_style(standing, style) }, tui.Run { text: suffix, style }]
+  suffix = if sign is :quiet { " " } else if standing.kind is :king { "!" } else { symbol }
+  frame.put(column, row, name, piece_style(standing, style))
+  frame.put(column + 2, row, suffix, style)
 }
 
 fn piece_style(standing: Piece, square_style: Style) -> Style {
+  if standing.kind is :king { return palette.king }
   if standing.kind is :unknown { return palette.unknown_piece(standing.side) }
   Style { ..palette.known_piece(standing.side), background: square_style.background }
 }

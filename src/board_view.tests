@@ -32,3 +32,10 @@ test "the square that the cursor points at is underlined" {
   rows = drawn("..... ..s.. ..... ..... .....").runs()
   expect rows.flat_map(row => row.filter(run => run.style.underline)).map(run => run.text) == ["!"]
 }
+
+test "the board's background has no gaps" {
+  for row in drawn("..... ..s.. ..... ..... .....").runs()[2..7] {
+    expect row.filter(run => run.style.background is not :usual).sum(run => run.text.char_count())
+      == 15
+  }
+}

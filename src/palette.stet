@@ -17,7 +17,8 @@ const sky = Color.numbered(153)
 // On a board or a table.
 pub const empty_square = Style { color: :numbered(137), background: wood }
 pub const mark = Style { color: vermilion, background: wood, bold: true }
-pub const known_threat = Style { color: :numbered(94), background: wood }
+pub const king = Style { color: indigo, background: :numbered(231), bold: true }
+pub const known_threat = Style { color: :numbered(137), background: wood }
 pub const unknown_threat = Style { color: vermilion, background: :numbered(217), bold: true }
 pub const way_out = Style { color: :numbered(22), background: :numbered(151), bold: true }
 
