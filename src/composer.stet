@@ -16,21 +16,15 @@ const placements_to_try = 60
 
 const unknown_attacker = Piece { side: :attacker, kind: :unknown }
 
-// The weak pieces come up more often, since they leave more for the unknown one to do.
-const known_kinds: List<Kind> = [
-  :pawn,
-  :pawn,
-  :pawn,
-  :lance,
-  :knight,
-  :knight,
-  :silver,
-  :silver,
-  :gold,
-  :gold,
-  :bishop,
-  :rook,
-]
+// The known pieces of one shogi set, with only some of its pawns. Drawing from it favors the weak
+// pieces, which leave more for the unknown one to do.
+const piece_box: List<Kind> = List.filled(6, Kind.pawn)
+  + List.filled(4, Kind.lance)
+  + List.filled(4, Kind.knight)
+  + List.filled(4, Kind.silver)
+  + List.filled(4, Kind.gold)
+  + List.filled(2, Kind.bishop)
+  + List.filled(2, Kind.rook)
 
 // Returns a board that's checkmate under `guess`, and safe if the unknown piece can't move. Returns
 // none if this try came to nothing, as many do.
@@ -101,7 +95,8 @@ fn close_escapes(edit rng: Rng, start: Board, guess: Movement) -> Board? {
   for _ in 0..placements_to_try {
     if reply_count == 0 { break }
     side: piece.Side = if rng.chance(0.6) { :attacker } else { :defender }
-    kind = known_kinds[rng.below(known_kinds.size)]
+    kind = piece_box[rng.below(piece_box.size)]
+    if not is_left_in_box(board, kind) { continue }
     tried = add_near_king(edit rng, board, Piece { side, kind }) else continue
     if is_king_attacked(tried, Movement.blank()) or not is_king_attacked(tried, guess) { continue }
 
@@ -110,6 +105,10 @@ fn close_escapes(edit rng: Rng, start: Board, guess: Movement) -> Board? {
   }
 
   if is_mate_by_unknown(board, guess) { board } else { none }
+}
+
+fn is_left_in_box(board: Board, kind: Kind) -> Bool {
+  board.squares.count(standing => standing?.kind == kind) < piece_box.count(each => each == kind)
 }
 
 fn is_mate_by_unknown(board: Board, guess: Movement) -> Bool {

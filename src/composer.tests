@@ -12,6 +12,7 @@ test "a composed board is a small checkmate that depends on the unknown piece" {
     expect model.verdict(mate, guess) == "checkmate"
     expect model.verdict(mate, Movement.blank()) == "safe"
     expect mate.squares.count(standing => standing is not none) <= 8
+    expect mate.squares.count(standing => standing?.kind == :rook) <= 2
     expect mate.squares.count(standing => standing?.kind == :unknown)
       == 1 + extras.attackers + extras.defenders
   }
@@ -43,4 +44,9 @@ test "pieces stand only where shogi allows" {
   )
 
   expect may_stand(position, Piece { side, kind }, square_named(name)) == is_allowed
+}
+
+test "there's no third rook in the box" {
+  position = board_of("..k.. R.... r.... B.... .....")
+  expect not is_left_in_box(position, :rook) and is_left_in_box(position, :bishop)
 }
