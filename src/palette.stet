@@ -7,6 +7,7 @@ pub const heading = Style { bold: true }
 pub const muted = Style { dim: true }
 pub const right = Style { color: :green, bold: true }
 pub const wrong = Style { color: :red }
+pub const star = Style { color: :yellow, bold: true }
 
 const wood = Color.numbered(223)
 const ink = Color.numbered(16)

@@ -1,9 +1,4 @@
-import ./model
-
-// Whether the plain model gives every board its label.
-fn model_accepts(puzzle: Puzzle, guess: Movement) -> Bool {
-  puzzle.examples.all(example => model.verdict(example.board, guess) == example.label.name)
-}
+import ./playing { model_accepts }
 
 test "every lesson's puzzles are solved by their own table, and not by an empty one" {
   set_time_limit(120s)

@@ -1,10 +1,12 @@
 // Draws the page that a puzzle is played on: the table at the left, and the boards beside it.
 import extra/tui { Frame }
 import ./app { App }
+import ./attempt { Attempt, max_stars }
 import ./board_view { sign_look }
 import ./movement_view
 import ./palette
 import ./signs { Sign }
+import ./teacher
 
 const boards_per_row = 3
 
@@ -24,6 +26,8 @@ pub fn draw(edit page: Frame, app: App) {
     "{guess.mark_count().with_noun("mark", "marks")}, par {puzzle.par()}",
     palette.plain,
   )
+  stars = app.attempt.stars()
+  page.put(14, 2, "★".repeat(stars) + "☆".repeat(max_stars - stars), palette.star)
   draw_legend(edit page, 1, 11)
 
   for index, example in puzzle.examples {
@@ -32,7 +36,19 @@ pub fn draw(edit page: Frame, app: App) {
     board_view.draw(edit page, left, top, index + 1, example, guess, app.cursor)
   }
 
+  draw_comment(edit page, 21, app.attempt)
   page.put(1, 23, "arrows move  space mark  q quit", palette.muted)
+}
+
+fn draw_comment(edit page: Frame, top: Int, attempt: Attempt) {
+  page.put(1, top, "Teacher:", palette.heading)
+  style = if attempt.is_solved() { palette.right } else { palette.plain }
+  for row, runs in tui.wrap(
+    [tui.Run { text: teacher.comment(attempt), style }],
+    page.columns - 11,
+  ) {
+    page.put_row(10, top + row, runs)
+  }
 }
 
 fn draw_legend(edit page: Frame, left: Int, top: Int) {
