@@ -12,6 +12,8 @@ pub type App {
   pub readonly number: PuzzleNumber,
   pub attempt: Attempt,
   pub readonly cursor: Cell = first_cursor,
+  // The other puzzles that the player has seen, as they left them.
+  set_aside: Map<Int, Attempt> = Map(),
 }
 
 pub fn App.new(seed: Int, number: PuzzleNumber) -> App {
@@ -23,4 +25,17 @@ pub fn App.move_cursor(edit self, right: Int, forward: Int) {
   now = offset_of(@cursor)
   moved = Offset { right: now.right + right, forward: now.forward + forward }
   if cell_at(moved) is some(cell) { @cursor = cell }
+}
+
+// Goes forward or back by so many puzzles, solved or not, unless there's no such puzzle.
+pub fn App.turn_page(edit self, step: Int) {
+  sum = @number.checked_add(step) else return
+  number = PuzzleNumber.of(sum) else return
+  @set_aside[@number] = @attempt
+  @attempt = @set_aside.swap_remove(number) else Attempt.new(Puzzle.generate(@seed, number))
+  @number = number
+}
+
+pub fn App.total_stars(self) -> Int {
+  @attempt.stars() + @set_aside.values().sum(attempt => attempt.stars())
 }

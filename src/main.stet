@@ -44,6 +44,8 @@ fn main() -> u8 {
     return io.report(1, "missing-piece: can't use the terminal: {e}")
   }
 
+  stars = app.total_stars().with_noun("star", "stars")
+  Console.print("You earned {stars}. To carry on, run with --seed {app.seed} --puzzle {app.number}")
   match ending {
     :quit => 0
     :interrupted => 130  // as a shell reports Ctrl-C

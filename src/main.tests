@@ -36,3 +36,16 @@ test "it says so if there's no terminal" {
   Terminal.attached = false
   expect main() == 1 and Log.lines.any(line => line.contains("can't use the terminal"))
 }
+
+test "it says how to carry on" {
+  run_as_written()
+  Env.arguments = ["--seed", "42", "--puzzle", "3"]
+  Stdin.after(1s, "nq")
+  expect main() == 0
+  expect Stdout.out.contains("You earned 0 stars. To carry on, run with --seed 42 --puzzle 4")
+}
+
+test "a puzzle number below 1 is refused" {
+  Env.arguments = ["--puzzle", each("0", "-1", "x")]
+  expect main() == 2
+}

@@ -15,7 +15,9 @@ pub fn draw(edit page: Frame, app: App) {
   guess = app.attempt.guess
   page.put(1, 0, "Invent the Missing Piece", palette.heading)
   place = "Puzzle {app.number}: {puzzle.lesson.title}"
-  page.put(page.columns - 2 - place.size, 0, place, palette.plain)
+  page.put(30, 0, place, palette.plain)
+  total = "★ {app.total_stars()}"
+  page.put(page.columns - 2 - total.char_count(), 0, total, palette.star)
 
   page.put(1, 2, "HOW ? MOVES", palette.heading)
   page.put(5, 3, "forward", palette.muted)
@@ -37,7 +39,7 @@ pub fn draw(edit page: Frame, app: App) {
   }
 
   draw_comment(edit page, 21, app.attempt)
-  page.put(1, 23, "arrows move  space mark  q quit", palette.muted)
+  page.put(1, 23, "arrows move  space mark  n/p next/previous  q quit", palette.muted)
 }
 
 fn draw_comment(edit page: Frame, top: Int, attempt: Attempt) {

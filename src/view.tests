@@ -1,4 +1,6 @@
 // A Session runs the view with no terminal.
+import ./movement
+import ./puzzle { Puzzle }
 
 // Returns the text on the screen after these keys are typed.
 fn screen_after(keys: Str, number: Int = 1, size: (Int, Int) = (80, 24)) -> Text {
@@ -32,4 +34,36 @@ test "a small terminal is asked to grow" {
 test "every board is on the screen" {
   screen = screen_after("", number: 12)
   expect screen.count("CHECKMATE") == 3 and screen.count("▽K") == 6
+}
+
+test "n and p turn the page, and keep the marks on each" {
+  expect screen_after(" n").contains("Puzzle 2") and screen_after(" n").contains("0 marks")
+  expect screen_after("n") == screen_after("", number: 2)
+  expect screen_after(" np") == screen_after(" ")
+}
+
+test "there's no page before the first or after the last" {
+  expect screen_after("p") == screen_after("")
+  expect screen_after("n", Int.max_value()) == screen_after("", Int.max_value())
+}
+
+// The keys that enter a table, starting and ending with the cursor at the top left.
+fn keys_for(wanted: movement.Movement) -> Text {
+  var keys = ""
+  for cell, mark in wanted.marks {
+    if mark is :blank { continue }
+    keys.add("j".repeat(cell / 5) + "l".repeat(cell % 5))
+    keys.add(if mark is :slide { "  " } else { " " })
+    keys.add("kkkkhhhh")
+  }
+
+  keys
+}
+
+test "the whole course can be played from the keyboard" {
+  var keys = "khh"
+  for number in 1..=12 { keys.add(keys_for(Puzzle.generate(1, number).answer) + "n") }
+  screen = screen_after(keys + "p")
+  expect screen.contains("Solved at par!") and screen.contains("★ 24")
+  expect screen.count("✓") == 6 and not screen.contains("✗")
 }
