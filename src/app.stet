@@ -12,6 +12,8 @@ pub type App {
   pub readonly number: PuzzleNumber,
   pub attempt: Attempt,
   pub readonly cursor: Cell = first_cursor,
+  // The board that the player has asked about, if any.
+  picked_board: Size? = none,
   // The other puzzles that the player has seen, as they left them.
   set_aside: Map<Int, Attempt> = Map(),
 }
@@ -34,8 +36,24 @@ pub fn App.turn_page(edit self, step: Int) {
   @set_aside[@number] = @attempt
   @attempt = @set_aside.swap_remove(number) else Attempt.new(Puzzle.generate(@seed, number))
   @number = number
+  @picked_board = none
 }
 
 pub fn App.total_stars(self) -> Int {
   @attempt.stars() + @set_aside.values().sum(attempt => attempt.stars())
+}
+
+// The board that the teacher explains. Until one is picked, it's the first that comes out wrong.
+pub fn App.board_in_focus(self) -> Size {
+  first_wrong = @attempt.puzzle.examples.find_where(each => not each.agrees_with(@attempt.guess))
+  @picked_board else first_wrong else 0
+}
+
+// Does nothing if the puzzle has no such board.
+pub fn App.pick_board(edit self, index: Size) {
+  if index < @attempt.puzzle.examples.size { @picked_board = index }
+}
+
+pub fn App.pick_next_board(edit self) {
+  @pick_board((@board_in_focus() + 1) % @attempt.puzzle.examples.size)
 }

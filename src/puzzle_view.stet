@@ -32,14 +32,18 @@ pub fn draw(edit page: Frame, app: App) {
   page.put(14, 2, "★".repeat(stars) + "☆".repeat(max_stars - stars), palette.star)
   draw_legend(edit page, 1, 11)
 
+  focus = app.board_in_focus()
   for index, example in puzzle.examples {
     left = 23 + index % boards_per_row * 19
     top = 2 + index / boards_per_row * 9
     board_view.draw(edit page, left, top, index + 1, example, guess, app.cursor)
+    if index == focus { page.put(left - 2, top, "▸", palette.heading) }
   }
 
+  page.put(1, 20, "Board {focus + 1}:", palette.heading)
+  page.put(10, 20, teacher.explain(puzzle.examples[focus].board, guess), palette.plain)
   draw_comment(edit page, 21, app.attempt)
-  page.put(1, 23, "arrows move  space mark  n/p next/previous  q quit", palette.muted)
+  page.put(1, 23, "arrows move  space mark  tab board  n/p puzzle  q quit", palette.muted)
 }
 
 fn draw_comment(edit page: Frame, top: Int, attempt: Attempt) {

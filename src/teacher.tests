@@ -1,3 +1,4 @@
+import ./diagrams { board_of }
 import ./playing { enter, wasteful_answer }
 import ./puzzle { Puzzle }
 import ./search { smallest_fit }
@@ -24,4 +25,20 @@ test "another table of the same size is as good as the teacher's" {
   }
 
   panic("every puzzle had just one table at par")
+}
+
+fn explained(picture: Str) -> Text {
+  explain(board_of(picture), Movement.from_picture("..... .sss. .s.s. ..... ....."))
+}
+
+test "each verdict has its reason" {
+  expect explained("..k.. ..... ..?.. ..... .....") == "Nothing attacks the king on 3a."
+  expect explained("..k.. ..?.. ..P.. ..... .....") == "Check by ?3b, and no reply gets out of it."
+  expect explained("..kg. ..?.. ..P.. ..... .....") == "Check by ?3b. Replies: G2ax3b."
+}
+
+test "long lists are cut short" {
+  expect explained("..... ..... ..k.. ..?.. .N...")
+    == "Check by ?3d and N4e. Replies: K3c-4b, K3c-3b, K3c-2b and 1 more."
+  expect explained("R.k.R ..?.. ..P.. ..... .....").starts_with("Check by 3 pieces")
 }

@@ -67,3 +67,16 @@ test "the whole course can be played from the keyboard" {
   expect screen.contains("Solved at par!") and screen.contains("★ 24")
   expect screen.count("✓") == 6 and not screen.contains("✗")
 }
+
+test "the first wrong board is explained, until another is picked" {
+  examples = Puzzle.generate(1, 1).examples
+  first_wrong = examples.find_where(each => each.label is not :safe) else panic("all are safe")
+  expect screen_after("").contains("Board {first_wrong + 1}: Nothing attacks")
+  expect screen_after("3").contains("Board 3:") and screen_after("3").contains("▸ 3")
+  expect screen_after("3\t").contains("Board 1:")
+  expect screen_after("4") == screen_after("")
+}
+
+test "the pick doesn't follow the player to a puzzle with fewer boards" {
+  expect screen_after("6p", number: 8) == screen_after("", number: 7)
+}
