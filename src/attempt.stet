@@ -10,6 +10,8 @@ pub type Attempt {
   pub readonly puzzle: Puzzle,
   pub readonly guess: Movement,
   pub readonly fewest_marks: Size? = none,
+  // The earlier tables, oldest first.
+  history: List<Movement> = [],
 }
 
 pub fn Attempt.new(take puzzle: Puzzle) -> Attempt { Attempt { puzzle, guess: Movement.blank() } }
@@ -30,8 +32,16 @@ pub fn Attempt.cycle_mark(edit self, cell: Cell) {
 
 pub fn Attempt.erase_mark(edit self, cell: Cell) { @change_to(@guess.with_mark(cell, :blank)) }
 
-// Every edit goes through here.
+pub fn Attempt.clear(edit self) { @change_to(Movement.blank()) }
+
+pub fn Attempt.undo(edit self) {
+  if @history.pop() is some(earlier) { @guess = earlier }
+}
+
+// Every edit goes through here. One that changes nothing leaves nothing to undo.
 fn Attempt.change_to(edit self, guess: Movement) {
+  if guess == @guess { return }
+  @history.push(@guess)
   @guess = guess
   if @is_solved() {
     marks = guess.mark_count()

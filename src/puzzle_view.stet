@@ -43,7 +43,7 @@ pub fn draw(edit page: Frame, app: App) {
   page.put(1, 20, "Board {focus + 1}:", palette.heading)
   page.put(10, 20, teacher.explain(puzzle.examples[focus].board, guess), palette.plain)
   draw_comment(edit page, 21, app.attempt)
-  page.put(1, 23, "arrows move  space mark  tab board  n/p puzzle  q quit", palette.muted)
+  page.put(1, 23, "arrows move  space mark  u undo  tab board  n/p puzzle  q quit", palette.muted)
 }
 
 fn draw_comment(edit page: Frame, top: Int, attempt: Attempt) {

@@ -23,6 +23,8 @@ fn press(edit app: App, key: Key) -> Bool {
     :down | :char('j') => app.move_cursor(0, -1)
     :char(' ') | :enter => app.attempt.cycle_mark(app.cursor)
     :char('x') | :backspace | :delete => app.attempt.erase_mark(app.cursor)
+    :char('c') => app.attempt.clear()
+    :char('u') => app.attempt.undo()
     :tab => app.pick_next_board()
     :char(digit) if digit is '1'..='9' => app.pick_board(Int(digit) - '1')
     :char('n') => app.turn_page(1)

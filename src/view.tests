@@ -80,3 +80,13 @@ test "the first wrong board is explained, until another is picked" {
 test "the pick doesn't follow the player to a puzzle with fewer boards" {
   expect screen_after("6p", number: 8) == screen_after("", number: 7)
 }
+
+test "u undoes edits one at a time, as far as the empty table" {
+  expect screen_after("  u") == screen_after(" ")
+  expect screen_after("  uuuu") == screen_after("")
+}
+
+test "c clears the table, and can be undone" {
+  expect screen_after(" h c") == screen_after("h")
+  expect screen_after(" h ccxu") == screen_after(" h ")
+}
