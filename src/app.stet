@@ -29,6 +29,11 @@ pub fn App.move_cursor(edit self, right: Int, forward: Int) {
   if cell_at(moved) is some(cell) { @cursor = cell }
 }
 
+// The cursor goes to the cell that the hint changed, so that the player sees it.
+pub fn App.take_hint(edit self) {
+  if @attempt.take_hint() is some(cell) { @cursor = cell }
+}
+
 // Goes forward or back by so many puzzles, solved or not, unless there's no such puzzle.
 pub fn App.turn_page(edit self, step: Int) {
   sum = @number.checked_add(step) else return
@@ -40,7 +45,7 @@ pub fn App.turn_page(edit self, step: Int) {
 }
 
 pub fn App.total_stars(self) -> Int {
-  @attempt.stars() + @set_aside.values().sum(attempt => attempt.stars())
+  @attempt.stars + @set_aside.values().sum(attempt => attempt.stars)
 }
 
 // The board that the teacher explains. Until one is picked, it's the first that comes out wrong.

@@ -28,7 +28,7 @@ pub fn draw(edit page: Frame, app: App) {
     "{guess.mark_count().with_noun("mark", "marks")}, par {puzzle.par()}",
     palette.plain,
   )
-  stars = app.attempt.stars()
+  stars = app.attempt.stars
   page.put(14, 2, "★".repeat(stars) + "☆".repeat(max_stars - stars), palette.star)
   draw_legend(edit page, 1, 11)
 
@@ -43,7 +43,12 @@ pub fn draw(edit page: Frame, app: App) {
   page.put(1, 20, "Board {focus + 1}:", palette.heading)
   page.put(10, 20, teacher.explain(puzzle.examples[focus].board, guess), palette.plain)
   draw_comment(edit page, 21, app.attempt)
-  page.put(1, 23, "arrows move  space mark  u undo  tab board  n/p puzzle  q quit", palette.muted)
+  page.put(
+    1,
+    23,
+    "arrows move  space mark  u undo  t hint  tab board  n/p puzzle  q quit",
+    palette.muted,
+  )
 }
 
 fn draw_comment(edit page: Frame, top: Int, attempt: Attempt) {

@@ -1,5 +1,5 @@
 // What the teacher says.
-import ./attempt { Attempt }
+import ./attempt { Attempt, max_stars }
 import ./board { Board, Move, Square, square_count, square_name }
 import ./movement { Movement }
 import ./rules { judge, legal_replies, threatens }
@@ -15,6 +15,8 @@ pub fn comment(attempt: Attempt) -> Text {
   if spare > 0 {
     fewer = spare.with_noun("mark", "marks")
     "Solved! It can be done with {fewer} fewer. Keep trying, or press n to go on."
+  } else if attempt.stars < max_stars {
+    "Solved at par, with a little help. Press n to go on."
   } else if attempt.guess == attempt.puzzle.answer {
     "Solved at par! That is the very piece I had in mind. Press n to go on."
   } else {

@@ -90,3 +90,9 @@ test "c clears the table, and can be undone" {
   expect screen_after(" h c") == screen_after("h")
   expect screen_after(" h ccxu") == screen_after(" h ")
 }
+
+test "t puts in one of the teacher's marks, under the cursor" {
+  expect screen_after("t").contains("[●]") and screen_after("t").contains("1 mark,")
+  expect screen_after("tt").contains("with a little help") and screen_after("tt").contains("★☆")
+  expect screen_after("ttt") == screen_after("tt")
+}
