@@ -12,6 +12,7 @@ pub type App {
   pub readonly number: PuzzleNumber,
   pub attempt: Attempt,
   pub readonly cursor: Cell = first_cursor,
+  pub is_help_open: Bool = false,
   // The board that the player has asked about, if any.
   picked_board: Size? = none,
   // The other puzzles that the player has seen, as they left them.

@@ -9,6 +9,7 @@ import ./signs { Sign }
 import ./teacher
 
 const boards_per_row = 3
+const key_summary = "arrows move  space mark  u undo  t hint  tab board  n/p puzzle  ? help  q quit"
 
 pub fn draw(edit page: Frame, app: App) {
   puzzle = app.attempt.puzzle
@@ -43,12 +44,7 @@ pub fn draw(edit page: Frame, app: App) {
   page.put(1, 20, "Board {focus + 1}:", palette.heading)
   page.put(10, 20, teacher.explain(puzzle.examples[focus].board, guess), palette.plain)
   draw_comment(edit page, 21, app.attempt)
-  page.put(
-    1,
-    23,
-    "arrows move  space mark  u undo  t hint  tab board  n/p puzzle  q quit",
-    palette.muted,
-  )
+  page.put(1, 23, key_summary, palette.muted)
 }
 
 fn draw_comment(edit page: Frame, top: Int, attempt: Attempt) {

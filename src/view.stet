@@ -2,6 +2,7 @@
 import extra/term_ui as ui
 import extra/tui { Frame, Key }
 import ./app { App }
+import ./help_view
 import ./palette
 import ./puzzle_view
 
@@ -16,6 +17,12 @@ pub fn show(edit app: App) {
 
 // Returns false for a key that means nothing here.
 fn press(edit app: App, key: Key) -> Bool {
+  // The table is out of sight behind the help, so any key but q just goes back to it.
+  if app.is_help_open and key != :char('q') {
+    app.is_help_open = false
+    return true
+  }
+
   match key {
     :left | :char('h') => app.move_cursor(-1, 0)
     :right | :char('l') => app.move_cursor(1, 0)
@@ -30,6 +37,7 @@ fn press(edit app: App, key: Key) -> Bool {
     :char(digit) if digit is '1'..='9' => app.pick_board(Int(digit) - '1')
     :char('n') => app.turn_page(1)
     :char('p') => app.turn_page(-1)
+    :char('?') => app.is_help_open = true
     :char('q') => ui.quit()
     else => return false
   }
@@ -46,6 +54,6 @@ fn draw(edit frame: Frame, app: App) {
   }
 
   var page = Frame.new((page_columns, page_rows))
-  puzzle_view.draw(edit page, app)
+  if app.is_help_open { help_view.draw(edit page) } else { puzzle_view.draw(edit page, app) }
   frame.put_frame((frame.columns - page_columns) / 2, (frame.rows - page_rows) / 2, page)
 }

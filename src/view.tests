@@ -1,4 +1,5 @@
 // A Session runs the view with no terminal.
+import ./model
 import ./movement
 import ./puzzle { Puzzle }
 
@@ -95,4 +96,27 @@ test "t puts in one of the teacher's marks, under the cursor" {
   expect screen_after("t").contains("[●]") and screen_after("t").contains("1 mark,")
   expect screen_after("tt").contains("with a little help") and screen_after("tt").contains("★☆")
   expect screen_after("ttt") == screen_after("tt")
+}
+
+test "? shows the help, and the key that closes it edits nothing" {
+  help = screen_after("?")
+  expect help.contains("How to play") and help.contains("knight") and help.contains("take a hint")
+  expect screen_after("? ") == screen_after("") and screen_after("??") == screen_after("")
+}
+
+test "after any keys, the ticks on the screen are the plain model's" (presses: List<u8>) {
+  set_time_limit(120s)
+  keys = "hjklhjkl     xcut\t16np?"
+  var app = App.new(1, 2), session = ui.Session.new((80, 24))
+  for choice in presses.first_items(40) {
+    at = choice % keys.size
+    session.send_keys(keys[at..at + 1])
+    frame = session.render((edit provider) => with ui.View = edit provider { show(edit app) })
+    if app.is_help_open { continue }
+
+    examples = app.attempt.puzzle.examples
+    right = examples.count(each => model.verdict(each.board, app.attempt.guess) == each.label.name)
+    expect frame.text().count("✓") == right
+    expect frame.text().contains("Solved") == (right == examples.size)
+  }
 }

@@ -1,0 +1,38 @@
+// Draws the page that gives the rules, the known pieces' tables and the keys.
+import extra/tui { Frame }
+import ./movement { Movement }
+import ./movement_view
+import ./palette
+import ./piece { Kind }
+
+const rules_text = """
+  Mark how ? moves until each board comes out as labeled. ▽ is to move.
+  SAFE: the king isn't attacked. CHECK: it is, but some ▽ move ends that.
+  CHECKMATE: no ▽ move does, whether it flees, takes or blocks. No drops.
+  A slide stops at the first piece, and a jump passes over. ▽ tables face down.
+  ★ for any table that fits. ★★ for par, the fewest marks, without a hint.
+  Blue squares on the boards are where the cursor points from each ?.
+  """
+
+const keys_text = """
+  arrows, hjkl  move the cursor     u  undo          tab, 1-6  explain a board
+  space, enter  change the mark     c  clear all     n, p      next, previous
+  x, backspace  erase the mark      t  take a hint   q         quit
+  """
+
+const tables_per_row = 4
+
+pub fn draw(edit page: Frame) {
+  page.put(1, 0, "How to play", palette.heading)
+  page.put(60, 0, "Press ? to go back", palette.muted)
+  for row, line in rules_text.lines() { page.put(1, 1 + row, line, palette.plain) }
+
+  for index, kind in Kind.all.filter(each => each is not :unknown) {
+    left = 1 + index % tables_per_row * 20
+    top = 8 + index / tables_per_row * 6
+    page.put(left, top, kind.name, palette.heading)
+    movement_view.draw(edit page, left, top + 1, kind.movement(Movement.blank()), kind)
+  }
+
+  for row, line in keys_text.lines() { page.put(1, 21 + row, line, palette.plain) }
+}
