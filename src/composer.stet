@@ -9,9 +9,6 @@ import ./rules { is_king_attacked, judge, legal_replies }
 // How many unknown pieces each side has, besides the one that gives check.
 pub data Extras { attackers: Size, defenders: Size }
 
-// More would be hard to read on so small a board.
-const max_pieces = 8
-
 const placements_to_try = 60
 
 const unknown_attacker = Piece { side: :attacker, kind: :unknown }
@@ -28,7 +25,7 @@ const piece_box: List<Kind> = List.filled(6, Kind.pawn)
 
 // Returns a board that's checkmate under `guess`, and safe if the unknown piece can't move. Returns
 // none if this try came to nothing, as many do.
-pub fn compose_mate(edit rng: Rng, guess: Movement, extras: Extras) -> Board? {
+pub fn compose_mate(edit rng: Rng, guess: Movement, extras: Extras, max_pieces: Size) -> Board? {
   var board = try give_check(edit rng, guess)
   for _ in 0..extras.attackers { board = try add_near_king(edit rng, board, unknown_attacker) }
   for _ in 0..extras.defenders {

@@ -7,7 +7,7 @@ test "a composed board is a small checkmate that depends on the unknown piece" {
   extras = Extras { attackers: each(0, 1), defenders: each(0, 1) }
   var rng = random.new(1), made = 0
   for _ in 0..200 {
-    mate = compose_mate(edit rng, guess, extras) else continue
+    mate = compose_mate(edit rng, guess, extras, 8) else continue
     made += 1
     expect model.verdict(mate, guess) == "checkmate"
     expect model.verdict(mate, Movement.blank()) == "safe"
@@ -22,7 +22,7 @@ test "a composed board is a small checkmate that depends on the unknown piece" {
 
 test "a piece that can't move gives no mate" {
   var rng = random.new(1)
-  expect compose_mate(edit rng, Movement.blank(), Extras { attackers: 0, defenders: 0 }) is none
+  expect compose_mate(edit rng, Movement.blank(), Extras { attackers: 0, defenders: 0 }, 8) is none
 }
 
 test "an idle piece is taken off" {

@@ -1,18 +1,18 @@
 // The teacher's course: what each puzzle asks for, by its number.
 import ./composer { Extras }
-import ./movement { Mark }
+import ./movement { Mark, Movement }
 import ./rules { Verdict }
 
 // Puzzles count from 1.
 pub type PuzzleNumber = Int where it >= 1
 
-pub table Lesson | par: Size | board_count: Size | title: Str    | advice: Str {
-  first_steps    | 2         | 3                 | "First steps" | "This piece has lost its name. Mark its steps in the table until every board comes out as I have labeled it."
-  more_steps     | 3         | 4                 | "More steps"  | "To make checkmate, cover every escape. To make only check, leave one open."
-  slides         | 3         | 4                 | "Slides"      | "Mark a step again and it becomes a slide, which runs until it meets a piece."
-  jumps          | 4         | 5                 | "Jumps"       | "The outer cells of the table are jumps. Nothing can block those."
-  pairs          | 5         | 6                 | "A pair"      | "Two pieces may share the one table. Which of them should do the work?"
-  both_sides     | 6         | 6                 | "Both sides"  | "Now the king may have one too, facing you. Each mark you make helps it as well."
+pub table Lesson | par: Size | board_count: Size | max_pieces: Size | title: Str    | advice: Str {
+  first_steps    | 2         | 3                 | 4                | "First steps" | "This piece has lost its name. Mark its steps in the table until every board comes out as I have labeled it."
+  more_steps     | 3         | 4                 | 5                | "More steps"  | "To make checkmate, cover every escape. To make only check, leave one open."
+  slides         | 3         | 4                 | 6                | "Slides"      | "Mark a step again and it becomes a slide, which runs until it meets a piece."
+  jumps          | 4         | 5                 | 6                | "Jumps"       | "The outer cells of the table are jumps. Nothing can block those."
+  pairs          | 5         | 6                 | 7                | "A pair"      | "Two pieces may share the one table. Which of them should do the work?"
+  both_sides     | 6         | 6                 | 8                | "Both sides"  | "Now the king may have one too, facing you. Each mark you make helps it as well."
 }
 
 pub table lesson_for(number: PuzzleNumber) -> Lesson {
@@ -31,6 +31,11 @@ pub fn Lesson.marks(self) -> List<Mark> {
     :slides => [:step, :slide]
     :jumps | :pairs | :both_sides => [:step, :slide, :jump]
   }
+}
+
+pub fn Lesson.has_taught(self, movement: Movement) -> Bool {
+  taught = @marks()
+  movement.marks.all(mark => mark is :blank or taught.has(mark))
 }
 
 // The most unknown pieces that a board may have, besides the one that gives check.

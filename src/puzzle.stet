@@ -70,9 +70,9 @@ fn neighbors_of(center: Movement) -> List<Movement> {
 }
 
 // Each board is checkmate for the secret table or for a neighbor, so even a safe one looks
-// dangerous. Its label is what the secret table makes of it.
+// dangerous with the marks that the player knows. Its label is what the secret table makes of it.
 fn draft_examples(edit rng: Rng, lesson: Lesson, secret: Movement) -> List<Example> {
-  neighbors = neighbors_of(secret)
+  neighbors = neighbors_of(secret).filter(neighbor => lesson.has_taught(neighbor))
   most = lesson.extras()
   var drafts = List<Example>()
   for _ in 0..boards_to_draft {
@@ -82,7 +82,7 @@ fn draft_examples(edit rng: Rng, lesson: Lesson, secret: Movement) -> List<Examp
       defenders: rng.between(0, most.defenders),
     }
 
-    board = compose_mate(edit rng, guess, extras) else continue
+    board = compose_mate(edit rng, guess, extras, lesson.max_pieces) else continue
     drafts.push(Example { board, label: judge(board, secret) })
   }
 

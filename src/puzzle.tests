@@ -25,3 +25,11 @@ test "a seed and a number decide the puzzle" {
   expect Puzzle.generate(5, 3) != Puzzle.generate(5, 4)
   expect Puzzle.generate(5, 3) != Puzzle.generate(6, 3)
 }
+
+test "the first boards are sparse, and a step could give check on each" {
+  king_steps = Movement.from_picture("..... .sss. .s.s. .sss. .....")
+  for example in Puzzle.generate(each(0..20), 1).examples {
+    expect example.board.squares.count(standing => standing is not none) <= 4
+    expect judge(example.board, king_steps) is not :safe
+  }
+}
