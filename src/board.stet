@@ -54,7 +54,11 @@ pub fn Board.with_piece(self, square: Square, placed: Piece) -> Board {
 
 // The position after a move, which captures whatever stood on its last square.
 pub fn Board.after(self, move: Move) -> Board {
-  require not @is_empty_at(move.from) and move.to != @king
+  require not @is_empty_at(move.from) and move.to != @king and move.to != move.from
+  claim result.squares[move.to] == @squares[move.from] and result.squares[move.from] is none
+  claim every other in 0..square_count {
+    if other != move.from and other != move.to { result.squares[other] == @squares[other] }
+  }
 
   var squares = @squares
   squares[move.to] = @squares[move.from]

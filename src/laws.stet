@@ -1,0 +1,69 @@
+// The rules of the game as claims state them. None of this runs. It follows each mark outward from
+// the piece, where rules.stet works back from the target, so don't merge the two.
+import ./board { Board, Move, Square, square_count }
+import ./movement { Cell, Mark, Movement, cell_count }
+import ./piece { Side }
+
+// Whether going `times` times by a cell's displacement leads from one square to the other.
+pub spec fn lands_on(side: Side, cell: Cell, times: Int, from: Square, to: Square) -> Bool {
+  across = times * (cell % 5 - 2)
+  down = times * (cell / 5 - 2)
+  match side {
+    :attacker => to % 5 == from % 5 + across and to / 5 == from / 5 + down
+    :defender => to % 5 == from % 5 - across and to / 5 == from / 5 - down
+  }
+}
+
+// Whether `middle` is on the straight line from one square to the other, and isn't at either end.
+pub spec fn lies_between(from: Square, middle: Square, to: Square) -> Bool {
+  (middle % 5 - from % 5) * (to / 5 - from / 5) == (middle / 5 - from / 5) * (to % 5 - from % 5)
+    and min(from, to) < middle < max(from, to)
+}
+
+pub spec fn is_blocked(board: Board, from: Square, to: Square) -> Bool {
+  any middle in 0..square_count {
+    lies_between(from, middle, to) and board.squares[middle] is not none
+  }
+}
+
+pub spec fn mark_carries(
+  board: Board,
+  side: Side,
+  cell: Cell,
+  mark: Mark,
+  from: Square,
+  to: Square,
+) -> Bool {
+  match mark {
+    :blank => false
+    :step | :jump => lands_on(side, cell, 1, from, to)
+    :slide => (any times in 1..5 { lands_on(side, cell, times, from, to) })
+      and not is_blocked(board, from, to)
+  }
+}
+
+pub spec fn can_reach(board: Board, guess: Movement, from: Square, to: Square) -> Bool {
+  mover = board.squares[from] else return false
+  any cell in 0..cell_count {
+    mark_carries(board, mover.side, cell, mover.kind.movement(guess).marks[cell], from, to)
+  }
+}
+
+pub spec fn is_in_check(board: Board, guess: Movement) -> Bool {
+  any from in 0..square_count {
+    board.squares[from]?.side == :attacker and can_reach(board, guess, from, board.king)
+  }
+}
+
+pub spec fn is_way_out(board: Board, guess: Movement, from: Square, to: Square) -> Bool {
+  board.squares[from]?.side == :defender
+    and board.squares[to]?.side != :defender
+    and can_reach(board, guess, from, to)
+    and not is_in_check(board.after(Move { from, to }), guess)
+}
+
+pub spec fn has_way_out(board: Board, guess: Movement) -> Bool {
+  any from in 0..square_count {
+    any to in 0..square_count { is_way_out(board, guess, from, to) }
+  }
+}
