@@ -2,6 +2,7 @@
 import ./example { fits }
 import ./movement { Cell, Movement, cell_count }
 import ./puzzle { Puzzle }
+import ./rules { judge }
 
 pub const max_stars = 2
 
@@ -17,7 +18,13 @@ pub type Attempt {
 
 pub fn Attempt.new(take puzzle: Puzzle) -> Attempt { Attempt { puzzle, guess: Movement.blank() } }
 
-pub fn Attempt.is_solved(self) -> Bool { fits(@puzzle.examples, @guess) }
+pub fn Attempt.is_solved(self) -> Bool {
+  // The boards alone decide. The teacher's table has no say.
+  claim result
+    == every example in @puzzle.examples { judge(example.board, @guess) == example.label }
+
+  fits(@puzzle.examples, @guess)
+}
 
 pub fn Attempt.is_at_par(self) -> Bool { @is_solved() and @guess.mark_count() <= @puzzle.par() }
 

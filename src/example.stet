@@ -9,5 +9,7 @@ pub fn Example.agrees_with(self, guess: Movement) -> Bool { judge(@board, guess)
 
 // Whether every board comes out as labeled.
 pub fn fits(examples: [Example], guess: Movement) -> Bool {
+  claim result == every example in examples { judge(example.board, guess) == example.label }
+
   examples.all(example => example.agrees_with(guess))
 }

@@ -16,6 +16,8 @@ pub type Puzzle {
   pub readonly examples: List<Example>,
   pub readonly answer: Movement,
 }
+  // Every puzzle can be solved.
+  claim fits(@examples, @answer)
 
 // The fewest marks that solve the puzzle.
 pub fn Puzzle.par(self) -> Size { @answer.mark_count() }
@@ -72,6 +74,8 @@ fn neighbors_of(center: Movement) -> List<Movement> {
 // Each board is checkmate for the secret table or for a neighbor, so even a safe one looks
 // dangerous with the marks that the player knows. Its label is what the secret table makes of it.
 fn draft_examples(edit rng: Rng, lesson: Lesson, secret: Movement) -> List<Example> {
+  claim fits(result, secret)
+
   neighbors = neighbors_of(secret).filter(neighbor => lesson.has_taught(neighbor))
   most = lesson.extras()
   var drafts = List<Example>()
@@ -115,6 +119,8 @@ fn rivals_of(secret: Movement) -> List<Rival> {
 
 // For each label in turn, takes the draft that rules out the most of the remaining rivals.
 fn choose_examples(edit rng: Rng, lesson: Lesson, secret: Movement) -> List<Example>? {
+  claim if result is some(examples) { fits(examples, secret) }
+
   drafts = draft_examples(edit rng, lesson, secret)
   var rivals = rivals_of(secret), chosen = List<Example>()
   for label in lesson.labels() {

@@ -1,5 +1,6 @@
 // What each square of a board is shown as: threatened, a way out for the king, or neither.
 import ./board { Board, Move, Square, distance, square_count }
+import ./laws
 import ./movement { Movement }
 import ./rules { is_king_attacked, is_legal_reply, threatens }
 
@@ -11,6 +12,16 @@ pub type Sign =
   | rescue          // Another defender can end a check there, by a capture or a block.
 
 pub fn sign_at(board: Board, guess: Movement, square: Square) -> Sign {
+  claim (result is :escape) == laws.is_way_out(board, guess, board.king, square)
+
+  // Any other way out of a check is shown too, and nothing else is shown as one.
+  claim if laws.is_in_check(board, guess) {
+    (result is :escape | :rescue)
+      == any from in 0..square_count { laws.is_way_out(board, guess, from, square) }
+  } else {
+    result is not :rescue
+  }
+
   king_move = Move { from: board.king, to: square }
   if is_legal_reply(board, guess, king_move) { return :escape }
   if is_king_attacked(board, guess) and has_reply_to(board, guess, square) { return :rescue }
