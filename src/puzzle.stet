@@ -6,7 +6,7 @@ import ./example { Example, fits }
 import ./lesson { Lesson, PuzzleNumber, lesson_for }
 import ./movement { Cell, Mark, Movement, Offset, can_hold, cell_at, cell_count, offset_of }
 import ./rules { Verdict, judge }
-import ./search { smallest_fit }
+import ./search { needs_more_than, smallest_fit }
 
 const boards_to_draft = 300
 
@@ -18,6 +18,8 @@ pub type Puzzle {
 }
   // Every puzzle can be solved.
   claim fits(@examples, @answer)
+  // Nobody can beat par.
+  claim needs_more_than(@examples, @answer.mark_count() - 1)
 
 // The fewest marks that solve the puzzle.
 pub fn Puzzle.par(self) -> Size { @answer.mark_count() }
@@ -31,7 +33,7 @@ pub fn Puzzle.generate(seed: Int, number: PuzzleNumber) -> Puzzle {
     examples = choose_examples(edit rng, lesson, secret) else continue
 
     // Boards that a smaller table fits would be too easy for this lesson.
-    if smallest_fit(examples, lesson.par - 1) is none {
+    if smallest_fit(examples, secret.mark_count() - 1) is none {
       return Puzzle { lesson, examples, answer: secret }
     }
   }
