@@ -33,3 +33,9 @@ test "the first boards are sparse, and a step could give check on each" {
     expect judge(example.board, king_steps) is not :safe
   }
 }
+
+test "any seed gives a puzzle" (seed: Int, number: PuzzleNumber) {
+  set_time_limit(120s)
+  puzzle = Puzzle.generate(seed, number)
+  expect model_accepts(puzzle, puzzle.answer) and puzzle.par() == puzzle.lesson.par
+}

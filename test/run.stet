@@ -1,6 +1,5 @@
 // Types into the built program, PROGRAM, on a terminal of its own, and checks what it draws.
-//
-// Keep this to starting, a key or two and quitting. Test whole screens with a ui.Session.
+// It plays a puzzle of the largest size, from whatever seed the program picks.
 import exec
 import net
 import settings
@@ -28,9 +27,15 @@ fn main() {
   :started(child) = exec.start(program, options) else panic("it didn't start")
   terminal = Exec.stream(child, :input) else panic("it has no terminal")
   var screen = tui.Pane.new(80, 24, 0)
-  wait_for(terminal, edit screen, "0 marks")
+  wait_for(terminal, edit screen, "0 marks, par 2")
+  terminal.add("n".repeat(11).bytes)
+  wait_for(terminal, edit screen, "0 marks, par 6")
   terminal.add(" ".bytes)
-  wait_for(terminal, edit screen, "1 mark")
+  wait_for(terminal, edit screen, "1 mark,")
+  terminal.add("utttttt".bytes)
+  wait_for(terminal, edit screen, "Solved at par")
+  terminal.add("n".bytes)
+  wait_for(terminal, edit screen, "Puzzle 13")
   terminal.add("q".bytes)
 
   // Read to the end, since it can't end while the terminal's buffer is full.
