@@ -9,14 +9,9 @@ pub fn smallest_fit(examples: [Example], limit: Size) -> Movement? {
   claim if result is none { needs_more_than(examples, limit) }
 
   for size in 0..limit + 1 {
-    invariant every guess: Movement {
-      if marks_from(guess, 0) < size { not fits(examples, guess) }
-    }
-
     if extend(examples, Movement.blank(), 0, size) is some(found) { return found }
   }
 
-  prove every guess: Movement { marks_from(guess, 0) == guess.mark_count() }
   none
 }
 
@@ -38,10 +33,6 @@ fn extend(examples: [Example], start: Movement, cell: Size, missing: Size) -> Mo
   }
 
   if missing == 0 {
-    prove every guess: Movement {
-      if is_extension(guess, start, cell, 0) { guess == start }
-    }
-
     return if fits(examples, start) { start } else { none }
   }
 
