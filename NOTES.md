@@ -12,3 +12,14 @@
 4. A slide stops at the first occupied square.
 5. The threats and escapes on the screen are those of the table as it stands now.
 6. Par is honest: some table solves the puzzle with that many marks, and none does with fewer.
+
+## Other rules
+- The king's side is always to move. The attackers have no king, and nothing promotes.
+- The king's side uses the same table for its `?`, turned half way round.
+- A solved puzzle earns one star, and two if it's solved at par before any hint is taken. Later edits never take a star away, and undoing a hint doesn't bring the second one back.
+- A hint makes one cell the same as the teacher's, missing marks first. There's none while the table is solved at par.
+- The player may go to the next puzzle without solving this one. Each puzzle keeps its marks, undo history and stars until the program ends.
+- Nothing is saved. On leaving, the program prints the seed and the puzzle number to carry on from.
+- A square next to the king shows the threats that the king would meet there, so the square behind it on a slide's line is shown as attacked.
+- Every puzzle has all three labels, and no known piece gives check at the start.
+- Boards hold no more of a known piece than a shogi set does, no two pawns of a side on one file, and no known piece that could never move again.
