@@ -18,7 +18,7 @@ pub fn comment(attempt: Attempt) -> Text {
   } else if attempt.stars < max_stars {
     "Solved at par, with a little help. Press n to go on."
   } else if attempt.guess == attempt.puzzle.answer {
-    "Solved at par! That is the very piece I had in mind. Press n to go on."
+    "Solved at par! The very piece I had in mind. Press n to go on."
   } else {
     "Solved at par! Mine was another piece, but yours is as good. Press n to go on."
   }

@@ -11,7 +11,7 @@ test "the teacher gives advice, and then compares a solution with par" {
   expect comment(attempt).contains("1 mark fewer")
 
   enter(edit attempt, copy attempt.puzzle.answer)
-  expect comment(attempt).contains("the very piece")
+  expect comment(attempt).contains("The very piece")
 }
 
 test "another table of the same size is as good as the teacher's" {
