@@ -34,7 +34,10 @@ test "the first boards are sparse, and a step could give check on each" {
   }
 }
 
-test "any seed gives a puzzle" (seed: Int, number: PuzzleNumber) {
+// Every puzzle after the twelfth has the same lesson as the twelfth.
+type CourseNumber = Int where 1 <= it <= 12
+
+test "any seed gives a puzzle" (seed: Int, number: CourseNumber) {
   set_time_limit(120s)
   puzzle = Puzzle.generate(seed, number)
   expect model_accepts(puzzle, puzzle.answer) and puzzle.par() == puzzle.lesson.par
