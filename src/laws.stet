@@ -2,7 +2,7 @@
 // the piece, where rules.stet works back from the target, so don't merge the two.
 import ./board { Board, Move, Square, square_count }
 import ./movement { Cell, Mark, Movement, cell_count }
-import ./piece { Side }
+import ./piece { Piece, Side }
 
 // Whether going `times` times by a cell's displacement leads from one square to the other.
 pub spec fn lands_on(side: Side, cell: Cell, times: Int, from: Square, to: Square) -> Bool {
@@ -53,6 +53,26 @@ pub spec fn is_in_check(board: Board, guess: Movement) -> Bool {
   any from in 0..square_count {
     board.squares[from]?.side == :attacker and can_reach(board, guess, from, board.king)
   }
+}
+
+pub spec fn is_attacked(board: Board, guess: Movement, square: Square) -> Bool {
+  any from in 0..square_count {
+    board.squares[from]?.side == :attacker and can_reach(board, guess, from, square)
+  }
+}
+
+pub spec fn is_attacked_by_unknown(board: Board, guess: Movement, square: Square) -> Bool {
+  any from in 0..square_count {
+    board.squares[from] == Piece { side: :attacker, kind: :unknown }
+      and can_reach(board, guess, from, square)
+  }
+}
+
+// Whether the square is next to the king, and none of its own pieces is in the way.
+pub spec fn is_open_to_king(board: Board, square: Square) -> Bool {
+  -1 <= square % 5 - board.king % 5 <= 1
+    and -1 <= square / 5 - board.king / 5 <= 1
+    and board.squares[square]?.side != :defender
 }
 
 pub spec fn is_way_out(board: Board, guess: Movement, from: Square, to: Square) -> Bool {

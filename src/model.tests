@@ -38,8 +38,9 @@ fn ways_of(kind: Kind, guess: Movement) -> List<Way> {
   }
 }
 
-fn moves_of(position: Position, side: Side, guess: Movement) -> List<(Point, Point)> {
-  var moves = List<(Point, Point)>()
+// Where each of a side's pieces can get to, even if one of its own stands there.
+fn attacks_of(position: Position, side: Side, guess: Movement) -> List<(Point, Point)> {
+  var attacks = List<(Point, Point)>()
   facing = if side is :attacker { 1 } else { -1 }
   for from, mover in position {
     if mover.side != side { continue }
@@ -48,23 +49,36 @@ fn moves_of(position: Position, side: Side, guess: Movement) -> List<(Point, Poi
       loop {
         to = (to.0 + facing * way.column, to.1 + facing * way.row)
         if not (0 <= to.0 < 5 and 0 <= to.1 < 5) { break }
-        if position.get(to)?.side != side { moves.push_unique((from, to)) }
+        attacks.push_unique((from, to))
         if position.has(to) or not way.repeats { break }
       }
     }
   }
 
-  moves
+  attacks
+}
+
+fn moves_of(position: Position, side: Side, guess: Movement) -> List<(Point, Point)> {
+  attacks_of(position, side, guess).filter(((_, to)) => position.get(to)?.side != side)
+}
+
+fn moved(position: Position, from: Point, to: Point) -> Position {
+  var next = copy position
+  next[to] = next.swap_remove(from) else panic("nothing moved")
+  next
 }
 
 fn can_take_king(position: Position, guess: Movement) -> Bool {
   moves_of(position, :attacker, guess).any(((_, to)) => position.get(to)?.kind == :king)
 }
 
+fn point_of(square: Int) -> Point { (square % 5, square / 5) }
+fn square_at(point: Point) -> Int { point.1 * 5 + point.0 }
+
 fn position_of(board: Board) -> Position {
   var position = Position()
   for square, standing in board.squares {
-    if standing is some(found) { position[(square % 5, square / 5)] = found }
+    if standing is some(found) { position[point_of(square)] = found }
   }
 
   position
@@ -75,9 +89,8 @@ pub fn replies(board: Board, guess: Movement) -> List<(Int, Int)> {
   position = position_of(board)
   var found = List<(Int, Int)>()
   for (from, to) in moves_of(position, :defender, guess) {
-    var next = copy position
-    next[to] = next.swap_remove(from) else panic("nothing moved")
-    if not can_take_king(next, guess) { found.push((from.1 * 5 + from.0, to.1 * 5 + to.0)) }
+    if can_take_king(moved(position, from, to), guess) { continue }
+    found.push((square_at(from), square_at(to)))
   }
 
   found.sorted()
@@ -86,4 +99,30 @@ pub fn replies(board: Board, guess: Movement) -> List<(Int, Int)> {
 pub fn verdict(board: Board, guess: Movement) -> Str {
   if not can_take_king(position_of(board), guess) { return "safe" }
   if replies(board, guess).is_empty() { "checkmate" } else { "check" }
+}
+
+// The name of each square's sign, in reading order.
+pub fn signs(board: Board, guess: Movement) -> List<Text> {
+  position = position_of(board)
+  king = point_of(board.king)
+  ways_out = replies(board, guess)
+  is_check = can_take_king(position, guess)
+  defenders_moves = moves_of(position, :defender, guess)
+  attacks = attacks_of(position, :attacker, guess)
+  List.filled_by(25, square => {
+    point = point_of(square)
+    if ways_out.has((board.king, square)) { return "escape" }
+    if is_check and ways_out.any(((_, to)) => to == square) { return "rescue" }
+    if not defenders_moves.has((king, point)) { return threat(position, attacks, point) }
+
+    stepped = moved(position, king, point)
+    threat(stepped, attacks_of(stepped, :attacker, guess), point)
+  })
+}
+
+fn threat(position: Position, attacks: [(Point, Point)], point: Point) -> Text {
+  kinds =
+    attacks.filter(((_, to)) => to == point).filter_map(((from, _)) => position.get(from)?.kind)
+  if kinds.has(:unknown) { return "unknown_threat" }
+  if kinds.is_empty() { "quiet" } else { "known_threat" }
 }

@@ -35,6 +35,28 @@ test "a protected piece is no escape" {
   expect signs_of("k.... ?.... P.... ..... .....", slide_up) == "xo... +o... ..... ..... ....."
 }
 
+test "a square that both ? and a known piece attack shows ?, whichever stands first" {
+  step_right = "..... ..... ...s. ..... ....."
+  expect signs_of("....k ..... ?.... .P... .....", step_right) == "...o. ...oo .x... ..... ....."
+  expect signs_of("....k ..... ..... ..... G?...", "..... ..s.. ..... ..... .....")
+    == "...o. ...oo ..... +x... .+..."
+}
+
+test "every sign is the plain model's" {
+  var rng = random.new(3), seen = Map<Sign, Int>()
+  for _ in 0..1000 {
+    board = random_board(edit rng)
+    guess = random_movement(edit rng)
+    for square, name in model.signs(board, guess) {
+      sign = sign_at(board, guess, square)
+      expect sign.name == name
+      seen.increment(sign)
+    }
+  }
+
+  expect Sign.all.all(sign => (seen.get(sign) else 0) >= 100)
+}
+
 test "escapes and rescues are the plain model's replies" {
   var rng = random.new(2)
   for _ in 0..1000 {
