@@ -1,7 +1,10 @@
 // A Session runs the view with no terminal.
+import random
+import ./diagrams { random_movement }
 import ./model
 import ./movement
 import ./puzzle { Puzzle }
+import ./screen { Screen, modeled_board }
 
 // Returns the text on the screen after these keys are typed.
 fn screen_after(keys: Str, number: Int = 1, size: (Int, Int) = (80, 24)) -> Text {
@@ -9,6 +12,28 @@ fn screen_after(keys: Str, number: Int = 1, size: (Int, Int) = (80, 24)) -> Text
   session.send_keys(keys)
   frame = session.render((edit provider) => with ui.View = edit provider { show(edit app) })
   frame.text()
+}
+
+// A game that goes on from one look at the screen to the next.
+type Game { app: App, session: ui.Session }
+
+fn Game.new(seed: Int, number: Int) -> Game {
+  Game { app: App.new(seed, number), session: ui.Session.new((80, 24)) }
+}
+
+fn Game.press(edit self, keys: Str) -> Screen {
+  @session.send_keys(keys)
+  Screen.new(@session.render((edit provider) => with ui.View = edit provider { show(edit @app) }))
+}
+
+// Checks that the boards are the puzzle's, as they come out under the table that's drawn by them.
+fn expect_boards(shown: Screen, puzzle: Puzzle) {
+  boards = shown.boards()
+  guess = shown.guess()
+  expect boards.size == puzzle.examples.size
+  for index, example in puzzle.examples {
+    expect boards[index] == modeled_board(index + 1, example.board, example.label.name, guess)
+  }
 }
 
 test "space marks a step, then a slide, then nothing" {
@@ -61,7 +86,35 @@ fn keys_for(wanted: movement.Movement) -> Text {
   keys
 }
 
+test "every board shows the threats and escapes of the table that was just entered" {
+  set_time_limit(120s)
+  number = each(1, 3, 5, 8, 12)
+  puzzle = Puzzle.generate(2, number)
+  var game = Game.new(2, number), rng = random.new(number)
+  expect_boards(game.press("khh"), puzzle)
+  for guess in [puzzle.answer] + List.filled_by(10, _ => random_movement(edit rng)) {
+    shown = game.press("c" + keys_for(guess))
+    expect shown.guess() == guess
+    expect_boards(shown, puzzle)
+  }
+}
+
+test "the legend says what each sign means" {
+  shown = Game.new(1, 1).press("")
+  expect List.filled_by(8, row => shown.words_at(1, 11 + row, 19)) == [
+    "● step   ↑ slide",
+    "◆ jump",
+    "▲ yours  ▽ king's",
+    "",
+    "×  ? attacks",
+    "+  others attack",
+    "○  king's escape",
+    "□  take or block",
+  ]
+}
+
 test "the whole course can be played from the keyboard" {
+  set_time_limit(120s)
   var keys = "khh"
   for number in 1..=12 { keys.add(keys_for(Puzzle.generate(1, number).answer) + "n") }
   screen = screen_after(keys + "p")

@@ -1,0 +1,111 @@
+// Reads the puzzle page back, as a player would. It calls none of the code that draws it.
+import extra/tui { Frame }
+import ./board { Board }
+import ./diagrams { board_of }
+import ./model
+import ./movement { Cell, Movement }
+
+pub type Screen { rows: List<List<Char>> }
+
+pub fn Screen.new(frame: Frame) -> Screen {
+  Screen { rows: frame.text().lines().map(line => line.pad_end(200).char_list()) }
+}
+
+pub fn Screen.text_at(self, column: Int, row: Int, width: Int = 1) -> Text {
+  @rows[row][column..column + width].map(symbol => "{symbol}").join("")
+}
+
+// The same, without the spaces around it.
+pub fn Screen.words_at(self, column: Int, row: Int, width: Int) -> Text {
+  "{@text_at(column, row, width).trim()}"
+}
+
+// The three characters of each cell in a grid of five by five, in reading order.
+fn Screen.grid_at(self, left: Int, top: Int) -> List<List<Char>> {
+  List.filled_by(25, cell => @text_at(left + cell % 5 * 3, top + cell / 5, 3).char_list())
+}
+
+pub fn Screen.movement_at(self, left: Int, top: Int) -> Movement {
+  outward_arrows = "..... .↖↑↗. .←.→. .↙↓↘. .....".replace(" ", "").char_list()
+  var movement = Movement.blank()
+  for cell, drawn in @grid_at(left, top) {
+    if cell == 12 or drawn[1] == '·' { continue }
+    expect drawn[1] is '●' | '◆' or drawn[1] == outward_arrows[cell]
+    movement.set(
+      cell,
+      if drawn[1] == '●' { :step } else if drawn[1] == '◆' { :jump } else { :slide },
+    )
+  }
+
+  movement
+}
+
+// The player's table.
+pub fn Screen.guess(self) -> Movement { @movement_at(1, 4) }
+
+pub fn Screen.cursor(self) -> Cell {
+  cells = @grid_at(1, 4)
+  expect cells.count(drawn => drawn[0] == '[') == 1
+  cells.find_where(drawn => drawn[0] == '[' and drawn[2] == ']') else panic("there's no cursor")
+}
+
+// `signs` has a symbol for each square, and a dot where a piece has none.
+pub data DrawnBoard { title: Text, board: Board, signs: Text, outcome: Text }
+
+pub fn Screen.board_at(self, left: Int, top: Int) -> DrawnBoard {
+  expect @words_at(left, top + 1, 15) == "5  4  3  2  1"
+  for row, rank in "abcde".char_list() { expect @text_at(left + 16, top + 2 + row) == "{rank}" }
+
+  var picture = "", signs = ""
+  for drawn in @grid_at(left, top + 2) {
+    if drawn[0] == ' ' {
+      expect drawn[2] == ' '
+      picture.add(".")
+      signs.push_char(drawn[1])
+      continue
+    }
+
+    // board_of takes any king for the defenders', so its side is checked here.
+    expect drawn[0] == '▽' or (drawn[0] == '▲' and drawn[1] != 'K')
+    defender = if drawn[1] == '?' { '!' } else { drawn[1].lower_ascii() }
+    picture.push_char(if drawn[0] == '▲' { drawn[1] } else { defender })
+    signs.push_char(if drawn[2] == ' ' { '·' } else { drawn[2] })
+  }
+
+  DrawnBoard {
+    title: @words_at(left, top, 15),
+    board: board_of(picture),
+    signs,
+    outcome: @words_at(left, top + 7, 17),
+  }
+}
+
+// Where each of the six boards has its top left corner.
+const board_corners: List<(Int, Int)> = [(23, 2), (42, 2), (61, 2), (23, 11), (42, 11), (61, 11)]
+
+pub fn Screen.boards(self) -> List<DrawnBoard> {
+  board_corners
+    .filter(((left, top)) => not @text_at(left, top, 15).is_blank())
+    .map(((left, top)) => @board_at(left, top))
+}
+
+table symbol_for(sign: Str) -> Str {
+  "quiet"          => "·"
+  "known_threat"   => "+"
+  "unknown_threat" => "×"
+  "escape"         => "○"
+  "rescue"         => "□"
+  else             => panic("{sign} isn't a sign")
+}
+
+// What a board should look like, by the plain model.
+pub fn modeled_board(number: Int, board: Board, label: Str, guess: Movement) -> DrawnBoard {
+  var signs = ""
+  for square, sign in model.signs(board, guess) {
+    signs.add(if square == board.king and sign != "quiet" { "!" } else { symbol_for(sign) })
+  }
+
+  verdict = model.verdict(board, guess)
+  outcome = if verdict == label { "✓ {verdict}" } else { "✗ now {verdict}" }
+  DrawnBoard { title: "{number} {label.upper_ascii()}", board, signs, outcome }
+}
