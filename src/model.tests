@@ -126,3 +126,35 @@ fn threat(position: Position, attacks: [(Point, Point)], point: Point) -> Text {
   if kinds.has(:unknown) { return "unknown_threat" }
   if kinds.is_empty() { "quiet" } else { "known_threat" }
 }
+
+fn name_of(square: Int) -> Text {
+  "{"54321".char_list()[square % 5]}{"abcde".char_list()[square / 5]}"
+}
+
+fn piece_on(board: Board, square: Int) -> Text {
+  standing = board.squares[square] else panic("nothing is there")
+  "{standing.kind.letter}{name_of(square)}"
+}
+
+// What the teacher should say about a board.
+pub fn explanation(board: Board, guess: Movement) -> Text {
+  checkers = attacks_of(position_of(board), :attacker, guess)
+    .filter(((_, to)) => to == point_of(board.king))
+    .map(((from, _)) => piece_on(board, square_at(from)))
+  check = match checkers {
+    [] => return "Nothing attacks the king on {name_of(board.king)}."
+    [only] => "Check by {only}"
+    [first, second] => "Check by {first} and {second}"
+    else => "Check by {checkers.size} pieces"
+  }
+
+  moves = replies(board, guess).map(((from, to)) => {
+    "{piece_on(board, from)}{if board.squares[to] is none { "-" } else { "x" }}{name_of(to)}"
+  })
+
+  match moves.size {
+    0 => "{check}, and no reply gets out of it."
+    1..=3 => "{check}. Replies: {moves.join(", ")}."
+    else => "{check}. Replies: {moves[..3].join(", ")} and {moves.size - 3} more."
+  }
+}

@@ -83,9 +83,22 @@ pub fn is_legal_reply(board: Board, guess: Movement, move: Move) -> Bool {
 }
 
 pub fn legal_replies(board: Board, guess: Movement) -> List<Move> {
+  claim every move: Move {
+    result.has(move) == laws.is_way_out(board, guess, move.from, move.to)
+  }
+
   var replies = List<Move>()
   for from in 0..square_count {
+    invariant every move: Move {
+      replies.has(move) == (move.from < from and laws.is_way_out(board, guess, move.from, move.to))
+    }
+
     for to in 0..square_count {
+      invariant every move: Move {
+        is_tried = move.from < from or (move.from == from and move.to < to)
+        replies.has(move) == (is_tried and laws.is_way_out(board, guess, move.from, move.to))
+      }
+
       if is_legal_reply(board, guess, Move { from, to }) { replies.push(Move { from, to }) }
     }
   }

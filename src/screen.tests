@@ -89,6 +89,18 @@ pub fn Screen.boards(self) -> List<DrawnBoard> {
     .map(((left, top)) => @board_at(left, top))
 }
 
+// The indexes of the boards that have a pointer before their titles.
+pub fn Screen.pointed_boards(self) -> List<Int> {
+  var pointed = List<Int>()
+  for index, (left, top) in board_corners {
+    if @text_at(left - 2, top) == "▸" { pointed.push(index) }
+  }
+
+  pointed
+}
+
+pub fn Screen.explanation(self) -> Text { @words_at(0, 20, 80) }
+
 table symbol_for(sign: Str) -> Str {
   "quiet"          => "·"
   "known_threat"   => "+"

@@ -1,4 +1,6 @@
-import ./diagrams { board_of }
+import random
+import ./diagrams { board_of, random_board, random_movement }
+import ./model
 import ./playing { enter, wasteful_answer }
 import ./puzzle { Puzzle }
 import ./search { smallest_fit }
@@ -41,4 +43,15 @@ test "long lists are cut short" {
   expect explained("..... ..... ..k.. ..?.. .N...")
     == "Check by ?3d and N4e. Replies: K3c-4b, K3c-3b, K3c-2b and 1 more."
   expect explained("R.k.R ..?.. ..P.. ..... .....").starts_with("Check by 3 pieces")
+}
+
+test "any board's explanation is the plain model's, and fits beside its number" {
+  var rng = random.new(5)
+  for _ in 0..2000 {
+    position = random_board(edit rng)
+    guess = random_movement(edit rng)
+    explanation = explain(position, guess)
+    expect explanation == model.explanation(position, guess)
+    expect " Board 1: {explanation}".char_count() <= 80
+  }
 }

@@ -36,6 +36,13 @@ fn expect_boards(shown: Screen, puzzle: Puzzle) {
   }
 }
 
+// Checks that this board is pointed at, and that it's the one that the teacher explains.
+fn expect_focus(shown: Screen, index: Int) {
+  explanation = model.explanation(shown.boards()[index].board, shown.guess())
+  expect shown.pointed_boards() == [index]
+  expect shown.explanation() == "Board {index + 1}: {explanation}"
+}
+
 test "space marks a step, then a slide, then nothing" {
   expect screen_after(" ").contains("[●]") and screen_after(" ").contains("1 mark")
   expect screen_after("  ").contains("[↑]")
@@ -129,6 +136,17 @@ test "the first wrong board is explained, until another is picked" {
   expect screen_after("3").contains("Board 3:") and screen_after("3").contains("▸ 3")
   expect screen_after("3\t").contains("Board 1:")
   expect screen_after("4") == screen_after("")
+}
+
+test "the explanation is of the board that's picked, by its number or by Tab" {
+  set_time_limit(120s)
+  var game = Game.new(1, 12)
+  _ = game.press("khh")
+  for guess in [movement.Movement.blank(), Puzzle.generate(1, 12).answer] {
+    _ = game.press(keys_for(guess))
+    for index in 0..6 { expect_focus(game.press("{index + 1}"), index) }
+    for index in 0..6 { expect_focus(game.press("\t"), index) }
+  }
 }
 
 test "the pick doesn't follow the player to a puzzle with fewer boards" {
