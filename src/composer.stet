@@ -2,6 +2,7 @@
 // until the king has no reply, and those that turn out to be idle are taken off again.
 import random { Rng }
 import ./board { Board, Square, board_width, column_of, distance, row_of, square_count }
+import ./laws
 import ./movement { Movement }
 import ./piece { Kind, Piece }
 import ./rules { is_king_attacked, judge, legal_replies }
@@ -26,6 +27,8 @@ const piece_box: List<Kind> = List.filled(6, Kind.pawn)
 // Returns a board that's checkmate under `guess`, and safe if the unknown piece can't move. Returns
 // none if this try came to nothing, as many do.
 pub fn compose_mate(edit rng: Rng, guess: Movement, extras: Extras, max_pieces: Size) -> Board? {
+  claim if result is some(mate) { laws.is_fit_to_set(mate) }
+
   var board = try give_check(edit rng, guess)
   for _ in 0..extras.attackers { board = try add_near_king(edit rng, board, unknown_attacker) }
   for _ in 0..extras.defenders {
@@ -37,6 +40,8 @@ pub fn compose_mate(edit rng: Rng, guess: Movement, extras: Extras, max_pieces: 
 }
 
 fn give_check(edit rng: Rng, guess: Movement) -> Board? {
+  claim if result is some(board) { laws.is_legal_position(board) }
+
   alone = Board.with_king(rng.below(square_count))
   checks = empty_squares(alone)
     .map(square => alone.with_piece(square, unknown_attacker))
@@ -55,12 +60,26 @@ fn empty_squares(board: Board) -> List<Square> {
 
 // A defender stands within two squares of the king, and an attacker within three.
 fn add_near_king(edit rng: Rng, board: Board, added: Piece) -> Board? {
+  proved require laws.is_legal_position(board)
+    and (added.kind is :unknown or is_left_in_box(board, added.kind))
+  claim if result is some(larger) { laws.is_legal_position(larger) }
+
   radius = if added.side is :defender { 2 } else { 3 }
   squares = empty_squares(board).filter(square => {
     distance(square, board.king) <= radius and may_stand(board, added, square)
   })
 
-  board.with_piece(try rng.choice(squares), added)
+  chosen = try rng.choice(squares)
+  prove squares.has(chosen)
+  prove may_stand(board, added, chosen)
+  proof stays_within_one_set(board, chosen, added)
+  board.with_piece(chosen, added)
+}
+
+proof fn stays_within_one_set(board: Board, square: Square, added: Piece) {
+  require board.is_empty_at(square) and laws.is_within_one_set(board)
+  require added.kind is :unknown or is_left_in_box(board, added.kind)
+  claim laws.is_within_one_set(board.with_piece(square, added))
 }
 
 // Shogi allows no piece where it could never move again, and no two pawns of a side on one file.
@@ -88,6 +107,9 @@ fn has_on_file(board: Board, wanted: Piece, column: Int) -> Bool {
 
 // Tries known pieces at random, and keeps each that leaves the defenders fewer replies.
 fn close_escapes(edit rng: Rng, start: Board, guess: Movement) -> Board? {
+  proved require laws.is_legal_position(start)
+  claim if result is some(mate) { laws.is_fit_to_set(mate) }
+
   var board = start, reply_count = legal_replies(start, guess).size
   for _ in 0..placements_to_try {
     if reply_count == 0 { break }
@@ -105,6 +127,10 @@ fn close_escapes(edit rng: Rng, start: Board, guess: Movement) -> Board? {
 }
 
 fn is_left_in_box(board: Board, kind: Kind) -> Bool {
+  claim if result {
+    kind is not :king and laws.count_of_kind(board, kind) < laws.count_in_set(kind)
+  }
+
   board.squares.count(standing => standing?.kind == kind) < piece_box.count(each => each == kind)
 }
 
@@ -113,6 +139,9 @@ fn is_mate_by_unknown(board: Board, guess: Movement) -> Bool {
 }
 
 fn without_idle_pieces(mate: Board, guess: Movement) -> Board {
+  proved require laws.is_fit_to_set(mate)
+  claim laws.is_fit_to_set(result)
+
   var board = mate
   for square, standing in mate.squares {
     if standing is some(known) and known.kind is not :king | :unknown {

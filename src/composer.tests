@@ -11,6 +11,7 @@ test "a composed board is a small checkmate that depends on the unknown piece" {
     made += 1
     expect model.verdict(mate, guess) == "checkmate"
     expect model.verdict(mate, Movement.blank()) == "safe"
+    expect model.is_legal_position(mate)
     expect mate.squares.count(standing => standing is not none) <= 8
     expect mate.squares.count(standing => standing?.kind == :rook) <= 2
     expect mate.squares.count(standing => standing?.kind == :unknown)
@@ -49,4 +50,21 @@ test "pieces stand only where shogi allows" {
 test "there's no third rook in the box" {
   position = board_of("..k.. R.... r.... B.... .....")
   expect not is_left_in_box(position, :rook) and is_left_in_box(position, :bishop)
+}
+
+test "the model knows an illegal position" {
+  expect model.is_legal_position(board_of("?.k.. PL... pNGGg ..pg. RrBb!"))
+  expect not model.is_legal_position(
+    board_of(
+      each(
+        "P.k.. ..... ..... ..... .....",
+        "..k.. ..... ..... ..... l....",
+        "..k.. N.... ..... ..... .....",
+        "..k.. ..... ..... n.... .....",
+        "..k.. p.... ..... p.... .....",
+        "..k.. ..... BbB.. ..... .....",
+        "..k.. ..... GGggG ..... .....",
+      )
+    )
+  )
 }

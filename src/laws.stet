@@ -2,7 +2,7 @@
 // the piece, where rules.stet works back from the target, so don't merge the two.
 import ./board { Board, Move, Square, square_count }
 import ./movement { Cell, Mark, Movement, cell_count }
-import ./piece { Piece, Side }
+import ./piece { Kind, Piece, Side }
 
 // Whether going `times` times by a cell's displacement leads from one square to the other.
 pub spec fn lands_on(side: Side, cell: Cell, times: Int, from: Square, to: Square) -> Bool {
@@ -86,4 +86,60 @@ pub spec fn has_way_out(board: Board, guess: Movement) -> Bool {
   any from in 0..square_count {
     any to in 0..square_count { is_way_out(board, guess, from, to) }
   }
+}
+
+pub spec fn count_of_kind(board: Board, kind: Kind) -> Int {
+  board.squares.count(standing => standing?.kind == kind)
+}
+
+pub spec fn count_in_set(kind: Kind) -> Int {
+  match kind {
+    :king | :rook | :bishop => 2
+    :gold | :silver | :knight | :lance => 4
+    :pawn => 18
+    :unknown => 0
+  }
+}
+
+pub spec fn is_within_one_set(board: Board) -> Bool {
+  every kind: Kind {
+    kind is :unknown or count_of_kind(board, kind) <= count_in_set(kind)
+  }
+}
+
+pub spec fn has_doubled_pawns(board: Board) -> Bool {
+  any upper in 0..square_count {
+    any lower in 0..square_count {
+      upper < lower
+        and upper % 5 == lower % 5
+        and board.squares[upper]?.kind == :pawn
+        and board.squares[upper] == board.squares[lower]
+    }
+  }
+}
+
+// Whether it's a pawn or a lance on its last rank, or a knight on one of its last two.
+pub spec fn is_stranded(standing: Piece, square: Square) -> Bool {
+  match (standing.kind, standing.side) {
+    (:pawn | :lance, :attacker) => square < 5
+    (:pawn | :lance, :defender) => square >= 20
+    (:knight, :attacker) => square < 10
+    (:knight, :defender) => square >= 15
+    else => false
+  }
+}
+
+pub spec fn has_stranded_piece(board: Board) -> Bool {
+  any square in 0..square_count {
+    board.squares[square] is some(standing) and is_stranded(standing, square)
+  }
+}
+
+pub spec fn is_legal_position(board: Board) -> Bool {
+  is_within_one_set(board) and not has_doubled_pawns(board) and not has_stranded_piece(board)
+}
+
+// A board that a puzzle may have: it's legal, and with an empty table nothing gives check.
+pub spec fn is_fit_to_set(board: Board) -> Bool {
+  is_legal_position(board) and not is_in_check(board, Movement.blank())
 }

@@ -158,3 +158,26 @@ pub fn explanation(board: Board, guess: Movement) -> Text {
     else => "{check}. Replies: {moves[..3].join(", ")} and {moves.size - 3} more."
   }
 }
+
+// Whether a game of shogi could have the known pieces where they are. One that has no move even on
+// an empty board could never move again.
+pub fn is_legal_position(board: Board) -> Bool {
+  var left_in_set =
+    Map.of_pairs([("K", 1), ("R", 2), ("B", 2), ("G", 4), ("S", 4), ("N", 4), ("L", 4), ("P", 18)])
+  var pawn_files = List<(Side, Int)>()
+  for point, standing in position_of(board) {
+    if standing.kind is :unknown { continue }
+    edit left = left_in_set.get(standing.kind.letter) else panic("it isn't in the set")
+    left -= 1
+    if left < 0 { return false }
+
+    alone = Map.of_pairs([(point, standing)])
+    if moves_of(alone, standing.side, Movement.blank()).is_empty() { return false }
+
+    if standing.kind is not :pawn { continue }
+    if pawn_files.has((standing.side, point.0)) { return false }
+    pawn_files.push((standing.side, point.0))
+  }
+
+  true
+}

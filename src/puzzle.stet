@@ -3,6 +3,7 @@
 import random { Rng }
 import ./composer { Extras, compose_mate }
 import ./example { Example, fits }
+import ./laws
 import ./lesson { Lesson, PuzzleNumber, lesson_for }
 import ./movement { Cell, Mark, Movement, Offset, can_hold, cell_at, cell_count, offset_of }
 import ./rules { Verdict, judge }
@@ -20,6 +21,12 @@ pub type Puzzle {
   claim fits(@examples, @answer)
   // Nobody can beat par.
   claim needs_more_than(@examples, @answer.mark_count() - 1)
+  // Every board is legal in shogi, and no known piece gives check on it.
+  claim are_fit_to_set(@examples)
+
+spec fn are_fit_to_set(examples: [Example]) -> Bool {
+  every example in examples { laws.is_fit_to_set(example.board) }
+}
 
 // The fewest marks that solve the puzzle.
 pub fn Puzzle.par(self) -> Size { @answer.mark_count() }
@@ -76,7 +83,7 @@ fn neighbors_of(center: Movement) -> List<Movement> {
 // Each board is checkmate for the secret table or for a neighbor, so even a safe one looks
 // dangerous with the marks that the player knows. Its label is what the secret table makes of it.
 fn draft_examples(edit rng: Rng, lesson: Lesson, secret: Movement) -> List<Example> {
-  claim fits(result, secret)
+  claim fits(result, secret) and are_fit_to_set(result)
 
   neighbors = neighbors_of(secret).filter(neighbor => lesson.has_taught(neighbor))
   most = lesson.extras()
@@ -121,7 +128,7 @@ fn rivals_of(secret: Movement) -> List<Rival> {
 
 // For each label in turn, takes the draft that rules out the most of the remaining rivals.
 fn choose_examples(edit rng: Rng, lesson: Lesson, secret: Movement) -> List<Example>? {
-  claim if result is some(examples) { fits(examples, secret) }
+  claim if result is some(examples) { fits(examples, secret) and are_fit_to_set(examples) }
 
   drafts = draft_examples(edit rng, lesson, secret)
   var rivals = rivals_of(secret), chosen = List<Example>()

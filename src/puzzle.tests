@@ -1,4 +1,13 @@
+import ./model
 import ./playing { model_accepts }
+
+fn expect_legal_boards(puzzle: Puzzle) {
+  for example in puzzle.examples {
+    expect model.is_legal_position(example.board)
+    expect model.verdict(example.board, Movement.blank()) == "safe"
+    expect example.board.squares.count(standing => standing is not none) <= puzzle.lesson.max_pieces
+  }
+}
 
 test "every lesson's puzzles are solved by their own table, and not by an empty one" {
   set_time_limit(120s)
@@ -9,6 +18,7 @@ test "every lesson's puzzles are solved by their own table, and not by an empty 
   expect puzzle.examples.size == puzzle.lesson.board_count
   expect Set.of(puzzle.examples.map(example => example.label)).size == 3
   expect puzzle.answer.marks.all(mark => mark is :blank or puzzle.lesson.marks().has(mark))
+  expect_legal_boards(puzzle)
 }
 
 test "the model finds no table with fewer marks than par" {
@@ -41,4 +51,5 @@ test "any seed gives a puzzle" (seed: Int, number: CourseNumber) {
   set_time_limit(120s)
   puzzle = Puzzle.generate(seed, number)
   expect model_accepts(puzzle, puzzle.answer) and puzzle.par() == puzzle.lesson.par
+  expect_legal_boards(puzzle)
 }
