@@ -1,6 +1,8 @@
 // The teacher's course: what each puzzle asks for, by its number.
 import ./composer { Extras }
+import ./example { Example }
 import ./movement { Mark, Movement }
+import ./piece { Piece, Side }
 import ./rules { Verdict }
 
 // Puzzles count from 1.
@@ -45,6 +47,20 @@ pub fn Lesson.extras(self) -> Extras {
     :pairs => Extras { attackers: 1, defenders: 0 }
     :both_sides => Extras { attackers: 1, defenders: 1 }
   }
+}
+
+// Whether the table has the lesson's newest kind of mark, and its extra pieces are on some board.
+pub fn Lesson.is_shown_by(self, answer: Movement, examples: [Example]) -> Bool {
+  kinds = @marks()
+  most = @extras()
+  answer.marks.has(kinds[kinds.size - 1])
+    and has_unknowns(examples, :attacker, 1 + most.attackers)
+    and has_unknowns(examples, :defender, most.defenders)
+}
+
+fn has_unknowns(examples: [Example], side: Side, wanted: Int) -> Bool {
+  unknown = Piece { side, kind: :unknown }
+  examples.any(example => example.board.squares.count(standing => standing == unknown) >= wanted)
 }
 
 // A label for each board. Every puzzle has all three.

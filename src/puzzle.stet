@@ -39,6 +39,9 @@ pub fn Puzzle.generate(seed: Int, number: PuzzleNumber) -> Puzzle {
     secret = invent_movement(edit rng, lesson)
     examples = choose_examples(edit rng, lesson, secret) else continue
 
+    // A mirror image can replace the table's only slide, and extra pieces are placed by chance.
+    if not lesson.is_shown_by(secret, examples) { continue }
+
     // Boards that a smaller table fits would be too easy for this lesson.
     if smallest_fit(examples, secret.mark_count() - 1) is none {
       return Puzzle { lesson, examples, answer: secret }

@@ -1,4 +1,5 @@
 import ./model
+import ./piece
 import ./playing { model_accepts }
 
 fn expect_legal_boards(puzzle: Puzzle) {
@@ -8,6 +9,43 @@ fn expect_legal_boards(puzzle: Puzzle) {
     expect example.board.squares.count(standing => standing is not none) <= puzzle.lesson.max_pieces
   }
 }
+
+// The most pieces of one side that share the unknown table on any of the boards.
+fn most_unknowns(puzzle: Puzzle, side: piece.Side) -> Int {
+  unknown = piece.Piece { side, kind: :unknown }
+  puzzle.examples.map(example => example.board.squares.count(each => each == unknown)).max() else 0
+}
+
+// The course as README.md describes it.
+fn expect_course(puzzle: Puzzle, number: Int) {
+  marks = puzzle.answer.marks
+  if number < 5 { expect marks.has(:slide) == (number >= 3) }
+  expect marks.has(:jump) == (number >= 5)
+  expect most_unknowns(puzzle, :attacker) == if number >= 8 { 2 } else { 1 }
+  expect most_unknowns(puzzle, :defender) == if number >= 12 { 1 } else { 0 }
+}
+
+test "each puzzle has what its lesson announces, and nothing from a later one" {
+  set_time_limit(120s)
+  (number, title) = each(
+    (1, "First steps"),
+    (2, "More steps"),
+    (3, "Slides"),
+    (4, "Slides"),
+    (5, "Jumps"),
+    (7, "Jumps"),
+    (8, "A pair"),
+    (11, "A pair"),
+    (12, "Both sides"),
+  )
+
+  puzzle = Puzzle.generate(3, number)
+  expect puzzle.lesson.title == title
+  expect_course(puzzle, number)
+}
+
+// This seed once set a table whose only slide had been replaced by a step's mirror image.
+test "the lesson on slides has a slide" { expect_course(Puzzle.generate(700, 3), 3) }
 
 test "every lesson's puzzles are solved by their own table, and not by an empty one" {
   set_time_limit(120s)
@@ -52,4 +90,5 @@ test "any seed gives a puzzle" (seed: Int, number: CourseNumber) {
   puzzle = Puzzle.generate(seed, number)
   expect model_accepts(puzzle, puzzle.answer) and puzzle.par() == puzzle.lesson.par
   expect_legal_boards(puzzle)
+  expect_course(puzzle, number)
 }
