@@ -6,6 +6,7 @@ import ./example { Example, fits }
 import ./laws
 import ./lesson { Lesson, PuzzleNumber, lesson_for }
 import ./movement { Cell, Mark, Movement, Offset, can_hold, cell_at, cell_count, offset_of }
+import ./piece { Piece, Side }
 import ./rules { Verdict, judge }
 import ./search { needs_more_than, smallest_fit }
 
@@ -23,9 +24,23 @@ pub type Puzzle {
   claim needs_more_than(@examples, @answer.mark_count() - 1)
   // Every board is legal in shogi, and no known piece gives check on it.
   claim are_fit_to_set(@examples)
+  // Each of the three labels is on some board.
+  claim has_every_label(@examples)
 
 spec fn are_fit_to_set(examples: [Example]) -> Bool {
   every example in examples { laws.is_fit_to_set(example.board) }
+}
+
+spec fn has_every_label(examples: [Example]) -> Bool {
+  every label: Verdict {
+    any example in examples { example.label == label }
+  }
+}
+
+spec fn has_board_with(examples: [Example], side: Side, unknowns: Int) -> Bool {
+  any example in examples {
+    example.board.squares.count(standing => standing == Piece { side, kind: :unknown }) >= unknowns
+  }
 }
 
 // The fewest marks that solve the puzzle.
@@ -33,6 +48,15 @@ pub fn Puzzle.par(self) -> Size { @answer.mark_count() }
 
 // The same seed and number always give the same puzzle.
 pub fn Puzzle.generate(seed: Int, number: PuzzleNumber) -> Puzzle {
+  claim result.lesson == lesson_for(number) and result.examples.size == result.lesson.board_count
+
+  // It has what the course announces by this number. These figures come from README.md.
+  claim if number < 3 { not result.answer.marks.has(:slide) }
+  claim if 3 <= number < 5 { result.answer.marks.has(:slide) }
+  claim result.answer.marks.has(:jump) == (number >= 5)
+  claim if number >= 8 { has_board_with(result.examples, :attacker, 2) }
+  claim if number >= 12 { has_board_with(result.examples, :defender, 1) }
+
   var rng = random.stream(seed, number)
   lesson = lesson_for(number)
   loop {
@@ -51,9 +75,17 @@ pub fn Puzzle.generate(seed: Int, number: PuzzleNumber) -> Puzzle {
 
 // Like a real piece, the table tends to be the same on the left and the right.
 fn invent_movement(edit rng: Rng, lesson: Lesson) -> Movement {
+  claim every cell in 0..cell_count {
+    result.marks[cell] is :blank or lesson.marks().has(result.marks[cell])
+  }
+
   kinds = lesson.marks()
   var secret = Movement.blank(), mark = kinds[kinds.size - 1]
   while secret.mark_count() < lesson.par {
+    invariant kinds.has(mark) and every each in 0..cell_count {
+      secret.marks[each] is :blank or kinds.has(secret.marks[each])
+    }
+
     cell = rng.below(cell_count)
     if not can_hold(cell, mark) or secret.marks[cell] is not :blank { continue }
     secret.set(cell, mark)
@@ -132,17 +164,28 @@ fn rivals_of(secret: Movement) -> List<Rival> {
 // For each label in turn, takes the draft that rules out the most of the remaining rivals.
 fn choose_examples(edit rng: Rng, lesson: Lesson, secret: Movement) -> List<Example>? {
   claim if result is some(examples) { fits(examples, secret) and are_fit_to_set(examples) }
+  claim if result is some(examples) {
+    examples.size == lesson.board_count and has_every_label(examples)
+  }
 
   drafts = draft_examples(edit rng, lesson, secret)
   var rivals = rivals_of(secret), chosen = List<Example>()
-  for label in lesson.labels() {
+  labels = lesson.labels()
+  for done, label in labels {
+    invariant chosen.size == done and every at in 0..done { chosen[at].label == labels[at] }
+
     candidates = drafts.filter(draft => draft.label == label and not chosen.has(draft))
     best = try candidates.max_by(draft => weight_ruled_out(draft, rivals))
     rivals.retain(rival => best.agrees_with(rival.guess))
     chosen.push(best)
   }
 
+  prove chosen[0].label is :checkmate and chosen[1].label is :check and chosen[2].label is :safe
+  prove has_every_label(chosen)
+  spec in_order = chosen
   rng.shuffle(edit chosen)
+  prove is_permutation(in_order, chosen)
+  prove chosen.has(in_order[0]) and chosen.has(in_order[1]) and chosen.has(in_order[2])
   chosen
 }
 
