@@ -15,8 +15,28 @@ pub type Attempt {
   // The earlier tables, oldest first.
   history: List<Movement> = [],
 }
+  // Every table that the player has reached has had its stars.
+  claim stars_earned(@puzzle, @guess, @has_had_hint) <= @stars
+  claim every earlier in @history { stars_earned(@puzzle, earlier, @has_had_hint) <= @stars }
 
-pub fn Attempt.new(take puzzle: Puzzle) -> Attempt { Attempt { puzzle, guess: Movement.blank() } }
+  // Stars come only from the table as it stands, and are never lost. A hint is never forgotten.
+  claim every method {
+    @stars == max(old @stars, stars_earned(@puzzle, @guess, @has_had_hint))
+      and (@has_had_hint or not old @has_had_hint)
+      and @puzzle == old @puzzle
+  }
+
+spec fn stars_earned(puzzle: Puzzle, guess: Movement, has_had_hint: Bool) -> Int {
+  if not fits(puzzle.examples, guess) { return 0 }
+  if has_had_hint or guess.mark_count() > puzzle.answer.mark_count() { 1 } else { 2 }
+}
+
+pub fn Attempt.new(take puzzle: Puzzle) -> Attempt {
+  // No puzzle is solved before the player has marked anything.
+  claim not result.is_solved() and result.stars == 0
+
+  Attempt { puzzle, guess: Movement.blank() }
+}
 
 pub fn Attempt.is_solved(self) -> Bool {
   // The boards alone decide. The teacher's table has no say.
@@ -29,8 +49,9 @@ pub fn Attempt.is_solved(self) -> Bool {
 pub fn Attempt.is_at_par(self) -> Bool { @is_solved() and @guess.mark_count() <= @puzzle.par() }
 
 // One star for solving it, and one more for reaching par without a hint.
-fn Attempt.stars_for_guess(self) -> Size {
-  if @is_at_par() and not @has_had_hint { 2 } else if @is_solved() { 1 } else { 0 }
+fn Attempt.stars_for(self, guess: Movement) -> Size {
+  if not fits(@puzzle.examples, guess) { return 0 }
+  if guess.mark_count() <= @puzzle.par() and not @has_had_hint { 2 } else { 1 }
 }
 
 pub fn Attempt.cycle_mark(edit self, cell: Cell) {
@@ -50,10 +71,27 @@ pub fn Attempt.undo(edit self) {
 // Makes one cell the same as the teacher's, and returns it. Missing marks come before stray ones.
 // Returns none if the puzzle is already solved at par.
 pub fn Attempt.take_hint(edit self) -> Cell? {
+  claim (result is none) == (old self).is_at_par()
+
+  // A hint corrects one cell, and leaves the rest alone.
+  claim if result is some(hinted) {
+    @has_had_hint
+      and (old @guess).marks[hinted] != @puzzle.answer.marks[hinted]
+      and @guess.marks[hinted] == @puzzle.answer.marks[hinted]
+      and every cell in 0..cell_count {
+        cell == hinted or @guess.marks[cell] == (old @guess).marks[cell]
+      }
+  } else {
+    @guess == old @guess and @has_had_hint == old @has_had_hint
+  }
+
   if @is_at_par() { return none }
   answer = @puzzle.answer
   var differing = List<Cell>()
   for cell in 0..cell_count {
+    // The proof takes many times as long without this.
+    invariant every found in differing { @guess.marks[found] != answer.marks[found] }
+
     if @guess.marks[cell] != answer.marks[cell] { differing.push(cell) }
   }
 
@@ -66,7 +104,7 @@ pub fn Attempt.take_hint(edit self) -> Cell? {
 // Every edit goes through here. One that changes nothing leaves nothing to undo.
 fn Attempt.change_to(edit self, guess: Movement) {
   if guess == @guess { return }
+  @stars = max(@stars, @stars_for(guess))
   @history.push(@guess)
   @guess = guess
-  @stars = max(@stars, @stars_for_guess())
 }
