@@ -101,6 +101,9 @@ pub fn Screen.pointed_boards(self) -> List<Int> {
 
 pub fn Screen.explanation(self) -> Text { @words_at(0, 20, 80) }
 
+// What the teacher says about the puzzle, which may take two rows.
+pub fn Screen.comment(self) -> Text { "{"{@words_at(10, 21, 70)} {@words_at(10, 22, 70)}".trim()}" }
+
 table symbol_for(sign: Str) -> Str {
   "quiet"          => "·"
   "known_threat"   => "+"

@@ -3,6 +3,8 @@ import random
 import ./diagrams { random_movement }
 import ./model
 import ./movement
+import ./player { Player, mark_count }
+import ./playing { model_accepts, wasteful_answer }
 import ./puzzle { Puzzle }
 import ./screen { Screen, modeled_board }
 
@@ -190,4 +192,99 @@ test "after any keys, the ticks on the screen are the plain model's" (presses: L
     expect frame.text().count("✓") == right
     expect frame.text().contains("Solved") == (right == examples.size)
   }
+}
+
+// Checks all that the page says against the plain model of the player.
+fn expect_page(shown: Screen, modeled: Player) {
+  page = modeled.page()
+  expect shown.guess() == page.guess() and shown.cursor() == modeled.cursor()
+  expect_boards(shown, page.puzzle)
+  expect_focus(shown, modeled.focus())
+
+  marks = mark_count(page.guess())
+  par = mark_count(page.puzzle.answer)
+  expect shown.words_at(30, 0, 30) == "Puzzle {modeled.number}: {page.puzzle.lesson.title}"
+  expect shown.words_at(60, 0, 20) == "★ {modeled.pages.values().sum(each => each.stars)}"
+  expect shown.text_at(14, 2, 2) == ["☆☆", "★☆", "★★"][page.stars]
+  expect shown.words_at(0, 9, 20) == "{marks.with_noun("mark", "marks")}, par {par}"
+
+  comment = shown.comment()
+  if not model_accepts(page.puzzle, page.guess()) {
+    expect comment == page.puzzle.lesson.advice
+  } else if marks > par {
+    expect comment.starts_with("Solved! It can be done with {marks - par} mark")
+  } else {
+    expect comment.starts_with(
+      if page.stars == 2 { "Solved at par!" } else { "Solved at par, with" }
+    )
+  }
+}
+
+fn play(edit game: Game, edit modeled: Player, keys: Str) {
+  for key in keys.chars {
+    shown = game.press("{key}")
+    modeled.press(key)
+    expect (shown.words_at(0, 0, 30) == "How to play") == modeled.is_reading_help
+    if not modeled.is_reading_help { expect_page(shown, modeled) }
+  }
+}
+
+test "through a long game, the whole page is the plain model's after every key" {
+  set_time_limit(120s)
+  first = each(1, 4, 11)
+  keys = "hjklhjkl      xcuuuttt\t\t13469?z".char_list()
+  var game = Game.new(4, first), modeled = Player.new(4, first), rng = random.new(first)
+
+  // Random keys rarely solve a puzzle, so the game starts by solving one, over par and then at par.
+  puzzle = modeled.page().puzzle
+  play(edit game, edit modeled, "khh{keys_for(wasteful_answer(puzzle))}c{keys_for(puzzle.answer)}")
+  for turn in "pnnppn".chars {
+    for _ in 0..30 {
+      play(edit game, edit modeled, "{keys[rng.below(keys.size)]}")
+    }
+
+    play(edit game, edit modeled, "z{turn}")
+  }
+
+  // It ends by solving another with hints alone.
+  play(edit game, edit modeled, "ncttttttt")
+  expect modeled.page().stars == 1 and modeled.pages.get(first)?.stars == 2
+}
+
+test "the other keys for an action do the same" {
+  (key, same) = each(
+    ("\x1b[A", "k"),
+    ("\x1b[B", "j"),
+    ("\x1b[C", "l"),
+    ("\x1b[D", "h"),
+    ("\r", " "),
+    ("\x7f", "x"),
+    ("\x1b[3~", "x"),
+  )
+
+  expect screen_after(" {key}") == screen_after(" {same}")
+}
+
+test "the help gives each known piece's table under its name" {
+  shown = Game.new(1, 1).press("?")
+  for index, (name, picture) in [
+    ("king", "..... .sss. .s.s. .sss. ....."),
+    ("rook", "..... ..S.. .S.S. ..S.. ....."),
+    ("bishop", "..... .S.S. ..... .S.S. ....."),
+    ("gold", "..... .sss. .s.s. ..s.. ....."),
+    ("silver", "..... .sss. ..... .s.s. ....."),
+    ("knight", ".j.j. ..... ..... ..... ....."),
+    ("lance", "..... ..S.. ..... ..... ....."),
+    ("pawn", "..... ..s.. ..... ..... ....."),
+  ] {
+    (left, top) = (1 + index % 4 * 20, 8 + index / 4 * 6)
+    expect shown.words_at(left, top, 15) == name
+    expect shown.movement_at(left, top + 1) == movement.Movement.from_picture(picture)
+  }
+}
+
+test "a larger terminal shows the same page, in the middle" {
+  page = screen_after(" ").lines().map(line => "{line.trim_end()}")
+  larger = screen_after(" ", size: (100, 30)).lines()[3..27]
+  expect larger.map(line => "{line.trim_end().trim_prefix(" ".repeat(10))}") == page
 }
