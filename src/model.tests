@@ -127,6 +127,19 @@ fn threat(position: Position, attacks: [(Point, Point)], point: Point) -> Text {
   if kinds.is_empty() { "quiet" } else { "known_threat" }
 }
 
+// The squares that the unknown pieces of both sides would reach by a step or a jump in this cell.
+pub fn aimed_squares(board: Board, cell: Int) -> List<Int> {
+  var found = List<Int>()
+  for (column, row), standing in position_of(board) {
+    if standing.kind is not :unknown { continue }
+    facing = if standing.side is :attacker { 1 } else { -1 }
+    to = (column + facing * (cell % 5 - 2), row + facing * (cell / 5 - 2))
+    if 0 <= to.0 < 5 and 0 <= to.1 < 5 { found.push_unique(square_at(to)) }
+  }
+
+  found.sorted()
+}
+
 fn name_of(square: Int) -> Text {
   "{"54321".char_list()[square % 5]}{"abcde".char_list()[square / 5]}"
 }

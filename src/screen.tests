@@ -5,10 +5,15 @@ import ./diagrams { board_of }
 import ./model
 import ./movement { Cell, Movement }
 
-pub type Screen { rows: List<List<Char>> }
+pub type Screen { rows: List<List<Char>>, underlines: List<List<Bool>> }
 
 pub fn Screen.new(frame: Frame) -> Screen {
-  Screen { rows: frame.text().lines().map(line => line.pad_end(200).char_list()) }
+  rows = frame.text().lines().map(line => line.pad_end(200).char_list())
+  underlines = frame.runs().map(runs => {
+    runs.flat_map(run => List.filled(run.text.char_count(), run.style.underline))
+  })
+
+  Screen { rows, underlines }
 }
 
 pub fn Screen.text_at(self, column: Int, row: Int, width: Int = 1) -> Text {
@@ -87,6 +92,14 @@ pub fn Screen.boards(self) -> List<DrawnBoard> {
   board_corners
     .filter(((left, top)) => not @text_at(left, top, 15).is_blank())
     .map(((left, top)) => @board_at(left, top))
+}
+
+// The squares of a board that are picked out as the ones that the cursor points at.
+pub fn Screen.aimed_squares(self, index: Int) -> List<Int> {
+  (left, top) = board_corners[index]
+  List
+    .filled_by(25, square => square)
+    .filter(square => { @underlines[top + 2 + square / 5][left + square % 5 * 3 + 2] })
 }
 
 // The indexes of the boards that have a pointer before their titles.

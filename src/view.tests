@@ -108,6 +108,16 @@ test "every board shows the threats and escapes of the table that was just enter
   }
 }
 
+test "the cursor points from every unknown piece, and from the king's the other way round" {
+  var game = Game.new(1, 12)
+  for key in "khhlllljhhhhjlllljhhhhjllll".chars {
+    shown = game.press("{key}")
+    for index, drawn in shown.boards() {
+      expect shown.aimed_squares(index) == model.aimed_squares(drawn.board, shown.cursor())
+    }
+  }
+}
+
 test "the legend says what each sign means" {
   shown = Game.new(1, 1).press("")
   expect List.filled_by(8, row => shown.words_at(1, 11 + row, 19)) == [
