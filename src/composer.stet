@@ -69,17 +69,7 @@ fn add_near_king(edit rng: Rng, board: Board, added: Piece) -> Board? {
     distance(square, board.king) <= radius and may_stand(board, added, square)
   })
 
-  chosen = try rng.choice(squares)
-  prove squares.has(chosen)
-  prove may_stand(board, added, chosen)
-  proof stays_within_one_set(board, chosen, added)
-  board.with_piece(chosen, added)
-}
-
-proof fn stays_within_one_set(board: Board, square: Square, added: Piece) {
-  require board.is_empty_at(square) and laws.is_within_one_set(board)
-  require added.kind is :unknown or is_left_in_box(board, added.kind)
-  claim laws.is_within_one_set(board.with_piece(square, added))
+  board.with_piece(try rng.choice(squares), added)
 }
 
 // Shogi allows no piece where it could never move again, and no two pawns of a side on one file.

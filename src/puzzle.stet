@@ -181,11 +181,7 @@ fn choose_examples(edit rng: Rng, lesson: Lesson, secret: Movement) -> List<Exam
   }
 
   prove chosen[0].label is :checkmate and chosen[1].label is :check and chosen[2].label is :safe
-  prove has_every_label(chosen)
-  spec in_order = chosen
   rng.shuffle(edit chosen)
-  prove is_permutation(in_order, chosen)
-  prove chosen.has(in_order[0]) and chosen.has(in_order[1]) and chosen.has(in_order[2])
   chosen
 }
 

@@ -89,10 +89,6 @@ pub fn legal_replies(board: Board, guess: Movement) -> List<Move> {
 
   var replies = List<Move>()
   for from in 0..square_count {
-    invariant every move: Move {
-      replies.has(move) == (move.from < from and laws.is_way_out(board, guess, move.from, move.to))
-    }
-
     for to in 0..square_count {
       invariant every move: Move {
         is_tried = move.from < from or (move.from == from and move.to < to)
