@@ -71,7 +71,9 @@ pub fn Attempt.undo(edit self) {
 // Makes one cell the same as the teacher's, and returns it. Missing marks come before stray ones.
 // Returns none if the puzzle is already solved at par.
 pub fn Attempt.take_hint(edit self) -> Cell? {
-  claim (result is none) == (old self).is_at_par()
+  claim (result is none)
+    == (fits(@puzzle.examples, old @guess)
+      and (old @guess).mark_count() <= @puzzle.answer.mark_count())
 
   // A hint corrects one cell, and leaves the rest alone.
   claim if result is some(hinted) {
