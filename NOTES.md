@@ -21,5 +21,6 @@
 - The player may go to the next puzzle without solving this one. Each puzzle keeps its marks, undo history and stars until the program ends.
 - Nothing is saved. On leaving, the program prints the seed and the puzzle number to carry on from.
 - A square next to the king shows the threats that the king would meet there, so the square behind it on a slide's line is shown as attacked.
+- A lesson's new kind of mark is always in the teacher's table, though another table may solve the puzzle without it. Its extra `?` pieces are on at least one board, and not always the same one.
 - Every puzzle has all three labels, and no known piece gives check at the start.
 - Boards hold no more of a known piece than a shogi set does, no two pawns of a side on one file, and no known piece that could never move again.

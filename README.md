@@ -11,7 +11,7 @@ A shogi puzzle for the terminal. One piece, `?`, has lost its identity. Mark its
       ·  ·  ·  ·  ·         ·  + ▲G  + ▽K  e  ▽K  +  ·  ·  ·  e   ·  +  ·  + ▲G  e
      0 marks, par 2        ✗ now safe         ✓ safe             ✗ now safe
 
-The puzzles never run out. They start with steps, add slides at puzzle 3 and jumps at 5, bring a second `?` at 8, and from 12 on may give the king's side one too.
+The puzzles never run out. They start with steps, add slides at puzzle 3 and jumps at 5, bring a second `?` at 8, and from 12 on give the king's side one too, on at least one board.
 
 ## Running it
 It needs a UTF-8 terminal of at least 80×24.
@@ -32,15 +32,34 @@ It needs a UTF-8 terminal of at least 80×24.
 | `q` | Quit |
 
 ## What's proved
-- Every puzzle is solved by the table that it was made from, and by no table with fewer marks than par.
-- A table counts as a solution exactly when it gives every board its label.
-- A board is judged safe exactly when the king isn't attacked, and checkmate exactly when it's attacked and no move of the king's side ends that.
+Judging a board:
+- A board is judged safe exactly when the king isn't attacked, and checkmate exactly when it's attacked and no move of the king's side ends that. The replies that are found for it are exactly the legal ones.
 - A piece reaches just the squares that its table gives. A slide stops at the first occupied square, and only a jump passes over a piece.
-- A square is given the escape sign exactly when the king can legally move there. In a check, every other square where a reply ends is given the sign for a capture or a block.
+
+Which sign a square gets, for a given board and table:
+- It's an escape exactly when the king can legally move there. In a check, every other square where a reply ends is a capture or a block.
+- Any other square shows a threat by `?` if an attacking `?` reaches it, a threat by others if only known attackers do, and otherwise nothing. Next to the king, those are the threats that it would meet there.
+- A square that the king could step to is never left without a sign, and the king's own square shows a threat exactly when it's in check.
+
+Every puzzle that's set:
+- It's solved by the table that it was made from, by no table with fewer marks than par, and never by the empty table. It has all three labels.
+- No board has more of a known piece than a shogi set, two pawns of a side on one file, a pawn or a lance on its last rank, or a knight on its last two. No known piece gives check.
+- The teacher's table has only steps in puzzles 1 and 2, a slide and no jump in 3 and 4, and a jump from 5 on. From 8 on some board has two attacking `?`, and from 12 on some board has one on the king's side.
+
+The generator checks each puzzle's par, and that it has what's new in its lesson, and throws away one that fails. What's proved is that no such puzzle gets past those checks.
+
+Working on one puzzle:
+- A table counts as a solution exactly when it gives every board its label.
+- The stars are the most that any of the player's tables has earned: one for a solution, and two for one at par before any hint. No edit, undo or hint takes a star away.
+- A hint makes one differing cell the same as the teacher's, and changes no other. It's refused exactly when the puzzle is solved at par.
 
 ## What's only tested
-- That the known pieces' tables are those of shogi. The tests compare verdicts with a separate, plain model of the game.
+The proofs stop short of the screen and the keyboard.
+- All drawing, including that it follows each edit. The tests read the page back from its characters. They compare the positions with the puzzle's, and the signs, verdicts and explanation with what a separate, plain model of shogi makes of the table that's drawn beside them.
+- What each key does, undo, which cell a hint picks, and that a puzzle keeps its marks and stars while another is open. Long games are compared with a plain model after every key.
+- That the known pieces' tables are those of shogi. The proofs take them as given.
+- That a lesson has the par that it should, no crowded boards, and no extra `?` before its time.
 - That generating a puzzle finishes. It retries until one is good, which typically takes under a tenth of a second.
-- The threat signs, the keys, hints, undo and stars, and all drawing, including that the screen follows each edit.
+- The options, and that the terminal is put back on leaving.
 
-Indexes and arithmetic are checked at run time wherever the compiler hasn't ruled out a fault.
+Indexes, arithmetic and each `require` are checked at run time wherever the compiler hasn't ruled out a fault.
