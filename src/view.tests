@@ -28,6 +28,11 @@ fn Game.press(edit self, keys: Str) -> Screen {
   Screen.new(@session.render((edit provider) => with ui.View = edit provider { show(edit @app) }))
 }
 
+fn Game.resize(edit self, size: (Int, Int)) -> Screen {
+  @session.resize(size)
+  @press("")
+}
+
 // Checks that the boards are the puzzle's, as they come out under the table that's drawn by them.
 fn expect_boards(shown: Screen, puzzle: Puzzle) {
   boards = shown.boards()
@@ -64,6 +69,14 @@ test "x erases a mark" { expect screen_after(" x") == screen_after("") }
 
 test "a small terminal is asked to grow" {
   expect screen_after("", size: each((79, 24), (80, 23), (30, 2))).contains("80×24")
+}
+
+test "a hint isn't spent while the terminal is too small to show it" {
+  var game = Game.new(1, 1)
+  _ = game.resize((79, 24))
+  _ = game.press("t")
+  expect game.resize((80, 24)).guess() == movement.Movement.blank()
+  expect game.press("khh" + keys_for(Puzzle.generate(1, 1).answer)).text_at(14, 2, 2) == "★★"
 }
 
 test "every board is on the screen" {
