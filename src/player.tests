@@ -39,6 +39,7 @@ pub data Player {
   row: Int = 1,
   picked: Int? = none,
   is_reading_help: Bool = false,
+  is_terminal_small: Bool = false,
 }
 
 pub fn Player.new(seed: Int, number: Int) -> Player {
@@ -68,6 +69,7 @@ fn Player.turn_to(edit self, number: Int) {
 }
 
 pub fn Player.press(edit self, key: Char) {
+  if @is_terminal_small { return }
   if @is_reading_help {
     @is_reading_help = false
     return

@@ -243,12 +243,18 @@ fn expect_page(shown: Screen, modeled: Player) {
   }
 }
 
+fn expect_screen(shown: Screen, modeled: Player) {
+  top_row = shown.words_at(0, 0, 30)
+  expect (top_row == "Make the terminal 80×24,") == modeled.is_terminal_small
+  if modeled.is_terminal_small { return }
+  expect (top_row == "How to play") == modeled.is_reading_help
+  if not modeled.is_reading_help { expect_page(shown, modeled) }
+}
+
 fn play(edit game: Game, edit modeled: Player, keys: Str) {
   for key in keys.chars {
-    shown = game.press("{key}")
     modeled.press(key)
-    expect (shown.words_at(0, 0, 30) == "How to play") == modeled.is_reading_help
-    if not modeled.is_reading_help { expect_page(shown, modeled) }
+    expect_screen(game.press("{key}"), modeled)
   }
 }
 
@@ -272,6 +278,31 @@ test "through a long game, the whole page is the plain model's after every key" 
   // It ends by solving another with hints alone.
   play(edit game, edit modeled, "ncttttttt")
   expect modeled.page().stars == 1 and modeled.pages.get(first)?.stars == 2
+}
+
+test "as the terminal shrinks and grows, keys act only on the page that's in sight" {
+  set_time_limit(120s)
+  seed = each(0..3)
+  keys = "hjkl   xcutt\t13np??z".char_list()
+  small_sizes = [(79, 24), (80, 23), (30, 2), (200, 10)]
+  var game = Game.new(seed, 2), modeled = Player.new(seed, 2), rng = random.new(seed)
+  for _ in 0..40 {
+    for size in [small_sizes[rng.below(small_sizes.size)], (80, 24)] {
+      modeled.is_terminal_small = size != (80, 24)
+      expect_screen(game.resize(size), modeled)
+      for _ in 0..rng.below(5) {
+        play(edit game, edit modeled, "{keys[rng.below(keys.size)]}")
+      }
+    }
+  }
+}
+
+test "q quits, whatever is on the screen" {
+  var game = Game.new(1, 1)
+  _ = game.press(each("", "?"))
+  _ = game.resize(each((80, 24), (79, 24)))
+  _ = game.press("q")
+  expect game.session.has_quit()
 }
 
 test "the other keys for an action do the same" {
