@@ -19,6 +19,7 @@
 - A solved puzzle earns one star, and two if it's solved at par before any hint is taken. Later edits never take a star away, and undoing a hint doesn't bring the second one back.
 - A hint makes one cell the same as the teacher's, missing marks first. There's none while the table is solved at par.
 - The player may go to the next puzzle without solving this one. Each puzzle keeps its marks, undo history and stars until the program ends.
+- Keys play only while the puzzle is in sight. On the help, any key but `q` just closes it. While the terminal is too small, they do nothing, though `q` and Ctrl-C still quit.
 - Nothing is saved. On leaving, the program prints the seed and the puzzle number to carry on from.
 - A square next to the king shows the threats that the king would meet there, so the square behind it on a slide's line is shown as attacked.
 - A lesson's new kind of mark is always in the teacher's table, though another table may solve the puzzle without it. Its extra `?` pieces are on at least one board, and not always the same one.

@@ -9,20 +9,37 @@ import ./puzzle_view
 const page_columns = 80
 const page_rows = 24
 
+// What's in sight. It decides both what's drawn and what a key does, so that no key changes
+// something that the player can't see.
+type Page = size_notice | help | puzzle
+
+fn page_in_sight(app: App, columns: Int, rows: Int) -> Page {
+  if columns < page_columns or rows < page_rows { return :size_notice }
+  if app.is_help_open { :help } else { :puzzle }
+}
+
 // This runs again after every key, so the state changes only inside the handler.
 pub fn show(edit app: App) {
-  ui.intercept_keys(event => event is :key(key, :plain) and press(edit app, key))
-  ui.canvas((edit frame) => draw(edit frame, app))
+  ui.with_size((columns, rows) => {
+    page = page_in_sight(app, columns, rows)
+    ui.intercept_keys(event => event is :key(key, :plain) and press(edit app, page, key))
+    ui.canvas((edit frame) => draw(edit frame, page, app))
+  })
 }
 
 // Returns false for a key that means nothing here.
-fn press(edit app: App, key: Key) -> Bool {
-  // The table is out of sight behind the help, so any key but q just goes back to it.
-  if app.is_help_open and key != :char('q') {
-    app.is_help_open = false
-    return true
+fn press(edit app: App, page: Page, key: Key) -> Bool {
+  match (page, key) {
+    (_, :char('q')) => ui.quit()
+    (:size_notice, _) => return false
+    (:help, _) => app.is_help_open = false
+    (:puzzle, _) => return press_on_puzzle(edit app, key)
   }
 
+  true
+}
+
+fn press_on_puzzle(edit app: App, key: Key) -> Bool {
   match key {
     :left | :char('h') => app.move_cursor(-1, 0)
     :right | :char('l') => app.move_cursor(1, 0)
@@ -38,22 +55,26 @@ fn press(edit app: App, key: Key) -> Bool {
     :char('n') => app.turn_page(1)
     :char('p') => app.turn_page(-1)
     :char('?') => app.is_help_open = true
-    :char('q') => ui.quit()
     else => return false
   }
 
   true
 }
 
-// The page has a fixed size, and sits in the middle of a larger terminal.
-fn draw(edit frame: Frame, app: App) {
-  if frame.columns < page_columns or frame.rows < page_rows {
-    frame.put(0, 0, "Make the terminal {page_columns}×{page_rows},", palette.plain)
-    frame.put(0, 1, "or press q to quit.", palette.plain)
-    return
+fn draw(edit frame: Frame, page: Page, app: App) {
+  match page {
+    :size_notice => {
+      frame.put(0, 0, "Make the terminal {page_columns}×{page_rows},", palette.plain)
+      frame.put(0, 1, "or press q to quit.", palette.plain)
+    }
+    :help => draw_centered(edit frame, (edit sheet) => help_view.draw(edit sheet))
+    :puzzle => draw_centered(edit frame, (edit sheet) => puzzle_view.draw(edit sheet, app))
   }
+}
 
-  var page = Frame.new((page_columns, page_rows))
-  if app.is_help_open { help_view.draw(edit page) } else { puzzle_view.draw(edit page, app) }
-  frame.put_frame((frame.columns - page_columns) / 2, (frame.rows - page_rows) / 2, page)
+// The help and the puzzle have a fixed size, and sit in the middle of a larger terminal.
+fn draw_centered(edit frame: Frame, draw_page: fn(edit Frame)) {
+  var sheet = Frame.new((page_columns, page_rows))
+  draw_page(edit sheet)
+  frame.put_frame((frame.columns - page_columns) / 2, (frame.rows - page_rows) / 2, sheet)
 }
