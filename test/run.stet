@@ -36,6 +36,10 @@ fn main() {
   wait_for(terminal, edit screen, "Solved at par")
   terminal.add("n".bytes)
   wait_for(terminal, edit screen, "Puzzle 13")
+
+  // Holding n skips ahead without a long wait.
+  terminal.add("n".repeat(500).bytes)
+  wait_for(terminal, edit screen, "Puzzle 513")
   terminal.add("q".bytes)
 
   // Read to the end, since it can't end while the terminal's buffer is full.
