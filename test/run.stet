@@ -14,6 +14,14 @@ fn wait_for(terminal: net.Conn, edit screen: tui.Pane, text: Str) {
   }
 }
 
+// Checks that the program soon answers after a key has been held down for a quarter of a minute.
+fn hold(terminal: net.Conn, edit screen: tui.Pane, key: Char) {
+  terminal.add("{"{key}".repeat(500)}?".bytes)
+  wait_for(terminal, edit screen, "How to play")
+  terminal.add("?".bytes)
+  wait_for(terminal, edit screen, "HOW ? MOVES")
+}
+
 fn main() {
   program = settings.program("PROGRAM") else panic("PROGRAM isn't set")
   options = exec.Start {
@@ -35,6 +43,10 @@ fn main() {
   terminal.add("utttttt".bytes)
   wait_for(terminal, edit screen, "Solved at par")
   terminal.add("n".bytes)
+  wait_for(terminal, edit screen, "Puzzle 13")
+
+  // It keeps up with any key that's held. Both n and p pass over puzzles that haven't been seen.
+  for key in "nphjkl xcut\t1?".chars { hold(terminal, edit screen, key) }
   wait_for(terminal, edit screen, "Puzzle 13")
 
   // Holding n skips ahead without a long wait.
