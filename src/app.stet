@@ -9,8 +9,11 @@ const first_cursor = 7
 
 pub type App {
   pub readonly seed: Int,
+  // The puzzle that's open, and the player's work on it.
   pub readonly number: PuzzleNumber,
   pub attempt: Attempt,
+  // The puzzle that the player has turned to, which may not be open yet.
+  pub readonly wanted_number: PuzzleNumber,
   pub readonly cursor: Cell = first_cursor,
   pub is_help_open: Bool = false,
   // The board that the player has asked about, if any.
@@ -20,7 +23,7 @@ pub type App {
 }
 
 pub fn App.new(seed: Int, number: PuzzleNumber) -> App {
-  App { seed, number, attempt: Attempt.new(Puzzle.generate(seed, number)) }
+  App { seed, number, attempt: Attempt.new(Puzzle.generate(seed, number)), wanted_number: number }
 }
 
 // The cursor stays where it is at the edge of the table.
@@ -35,14 +38,21 @@ pub fn App.take_hint(edit self) {
   if @attempt.take_hint() is some(cell) { @cursor = cell }
 }
 
-// Goes forward or back by so many puzzles, solved or not, unless there's no such puzzle.
+// Goes forward or back by so many puzzles, solved or not, unless there's no such puzzle. Setting a
+// puzzle takes longer than a held key does to repeat, so that's left to `open_wanted_puzzle`.
 pub fn App.turn_page(edit self, step: Int) {
-  sum = @number.checked_add(step) else return
-  number = PuzzleNumber.of(sum) else return
-  @set_aside[@number] = @attempt
-  @attempt = @set_aside.swap_remove(number) else Attempt.new(Puzzle.generate(@seed, number))
-  @number = number
+  sum = @wanted_number.checked_add(step) else return
+  @wanted_number = PuzzleNumber.of(sum) else return
   @picked_board = none
+}
+
+pub fn App.is_turning(self) -> Bool { @wanted_number != @number }
+
+pub fn App.open_wanted_puzzle(edit self) {
+  if not @is_turning() { return }
+  @set_aside[@number] = @attempt
+  @number = @wanted_number
+  @attempt = @set_aside.swap_remove(@number) else Attempt.new(Puzzle.generate(@seed, @number))
 }
 
 pub fn App.total_stars(self) -> Int {

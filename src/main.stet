@@ -45,7 +45,9 @@ fn main() -> u8 {
   }
 
   stars = app.total_stars().with_noun("star", "stars")
-  Console.print("You earned {stars}. To carry on, run with --seed {app.seed} --puzzle {app.number}")
+  Console.print(
+    "You earned {stars}. To carry on, run with --seed {app.seed} --puzzle {app.wanted_number}"
+  )
   match ending {
     :quit => 0
     :interrupted => 130  // as a shell reports Ctrl-C

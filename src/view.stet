@@ -18,8 +18,11 @@ fn page_in_sight(app: App, columns: Int, rows: Int) -> Page {
   if app.is_help_open { :help } else { :puzzle }
 }
 
-// This runs again after every key, so the state changes only inside the handler.
+// This runs again after every key, so the state changes only inside the handlers.
 pub fn show(edit app: App) {
+  // The timer comes after the keys that are waiting, so the puzzles that they skip are never set.
+  if app.is_turning() and ui.every("turn", 1ms) { app.open_wanted_puzzle() }
+
   ui.with_size((columns, rows) => {
     page = page_in_sight(app, columns, rows)
     ui.intercept_keys(event => event is :key(key, :plain) and press(edit app, page, key))
@@ -33,6 +36,8 @@ fn press(edit app: App, page: Page, key: Key) -> Bool {
     (_, :char('q')) => ui.quit()
     (:size_notice, _) => return false
     (:help, _) => app.is_help_open = false
+    (:puzzle, :char('n')) => app.turn_page(1)
+    (:puzzle, :char('p')) => app.turn_page(-1)
     (:puzzle, _) => return press_on_puzzle(edit app, key)
   }
 
@@ -40,6 +45,8 @@ fn press(edit app: App, page: Page, key: Key) -> Bool {
 }
 
 fn press_on_puzzle(edit app: App, key: Key) -> Bool {
+  // A key that's typed straight after n or p is meant for the new puzzle.
+  app.open_wanted_puzzle()
   match key {
     :left | :char('h') => app.move_cursor(-1, 0)
     :right | :char('l') => app.move_cursor(1, 0)
@@ -52,8 +59,6 @@ fn press_on_puzzle(edit app: App, key: Key) -> Bool {
     :char('t') => app.take_hint()
     :tab => app.pick_next_board()
     :char(digit) if digit is '1'..='9' => app.pick_board(Int(digit) - '1')
-    :char('n') => app.turn_page(1)
-    :char('p') => app.turn_page(-1)
     :char('?') => app.is_help_open = true
     else => return false
   }

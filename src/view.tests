@@ -8,12 +8,18 @@ import ./playing { model_accepts, wasteful_answer }
 import ./puzzle { Puzzle }
 import ./screen { Screen, modeled_board }
 
+// Types the keys all at once, and returns what's drawn a moment later.
+fn frame_after(edit session: ui.Session, edit app: App, keys: Str) -> Frame {
+  session.send_keys(keys)
+  _ = session.render((edit provider) => with ui.View = edit provider { show(edit app) })
+  session.advance(1ms)
+  session.render((edit provider) => with ui.View = edit provider { show(edit app) })
+}
+
 // Returns the text on the screen after these keys are typed.
 fn screen_after(keys: Str, number: Int = 1, size: (Int, Int) = (80, 24)) -> Text {
   var app = App.new(1, number), session = ui.Session.new(size)
-  session.send_keys(keys)
-  frame = session.render((edit provider) => with ui.View = edit provider { show(edit app) })
-  frame.text()
+  frame_after(edit session, edit app, keys).text()
 }
 
 // A game that goes on from one look at the screen to the next.
@@ -24,8 +30,7 @@ fn Game.new(seed: Int, number: Int) -> Game {
 }
 
 fn Game.press(edit self, keys: Str) -> Screen {
-  @session.send_keys(keys)
-  Screen.new(@session.render((edit provider) => with ui.View = edit provider { show(edit @app) }))
+  Screen.new(frame_after(edit @session, edit @app, keys))
 }
 
 fn Game.resize(edit self, size: (Int, Int)) -> Screen {
@@ -88,6 +93,14 @@ test "n and p turn the page, and keep the marks on each" {
   expect screen_after(" n").contains("Puzzle 2") and screen_after(" n").contains("0 marks")
   expect screen_after("n") == screen_after("", number: 2)
   expect screen_after(" np") == screen_after(" ")
+}
+
+test "an n that comes just as the last one's puzzle opens isn't left waiting" {
+  var app = App.new(1, 1), session = ui.Session.new((80, 24))
+  session.send_keys("n")
+  _ = session.render((edit provider) => with ui.View = edit provider { show(edit app) })
+  session.advance(1ms)
+  expect frame_after(edit session, edit app, "n").text().contains("Puzzle 3")
 }
 
 test "there's no page before the first or after the last" {
@@ -206,8 +219,7 @@ test "after any keys, the ticks on the screen are the plain model's" (presses: L
   var app = App.new(1, 2), session = ui.Session.new((80, 24))
   for choice in presses.first_items(40) {
     at = choice % keys.size
-    session.send_keys(keys[at..at + 1])
-    frame = session.render((edit provider) => with ui.View = edit provider { show(edit app) })
+    frame = frame_after(edit session, edit app, keys[at..at + 1])
     if app.is_help_open { continue }
 
     examples = app.attempt.puzzle.examples
@@ -278,6 +290,18 @@ test "through a long game, the whole page is the plain model's after every key" 
   // It ends by solving another with hints alone.
   play(edit game, edit modeled, "ncttttttt")
   expect modeled.page().stars == 1 and modeled.pages.get(first)?.stars == 2
+}
+
+test "keys that are typed ahead do what they would one at a time" {
+  set_time_limit(120s)
+  seed = each(0..3)
+  keys = "hjkl   xcut\t14nnnpppp?z".char_list()
+  var game = Game.new(seed, 2), modeled = Player.new(seed, 2), rng = random.new(seed)
+  for _ in 0..30 {
+    typed = List.filled_by(rng.below(8), _ => keys[rng.below(keys.size)])
+    for key in typed { modeled.press(key) }
+    expect_screen(game.press(typed.map(key => "{key}").join("")), modeled)
+  }
 }
 
 test "as the terminal shrinks and grows, keys act only on the page that's in sight" {
