@@ -33,7 +33,7 @@ spec fn stars_earned(puzzle: Puzzle, guess: Movement, has_had_hint: Bool) -> Int
 
 pub fn Attempt.new(take puzzle: Puzzle) -> Attempt {
   // No puzzle is solved before the player has marked anything.
-  claim not result.is_solved() and result.stars == 0
+  claim not result.is_solved() and result.stars == 0 and not result.has_had_hint
 
   Attempt { puzzle, guess: Movement.blank() }
 }
@@ -55,16 +55,29 @@ fn Attempt.stars_for(self, guess: Movement) -> Size {
 }
 
 pub fn Attempt.cycle_mark(edit self, cell: Cell) {
+  // Only a hint costs the second star, so each other edit has this claim.
+  claim @has_had_hint == old @has_had_hint
+
   var cycled = copy @guess
   cycled.cycle(cell)
   @change_to(cycled)
 }
 
-pub fn Attempt.erase_mark(edit self, cell: Cell) { @change_to(@guess.with_mark(cell, :blank)) }
+pub fn Attempt.erase_mark(edit self, cell: Cell) {
+  claim @has_had_hint == old @has_had_hint
 
-pub fn Attempt.clear(edit self) { @change_to(Movement.blank()) }
+  @change_to(@guess.with_mark(cell, :blank))
+}
+
+pub fn Attempt.clear(edit self) {
+  claim @has_had_hint == old @has_had_hint
+
+  @change_to(Movement.blank())
+}
 
 pub fn Attempt.undo(edit self) {
+  claim @has_had_hint == old @has_had_hint
+
   if @history.pop() is some(earlier) { @guess = earlier }
 }
 
