@@ -41,3 +41,6 @@ pub fn Kind.movement(self, guess: Movement) -> Movement {
     :unknown => guess
   }
 }
+
+// The laws take each piece's table from here too, so they'd share a slip that altered the player's.
+claim every guess: Movement { Kind.unknown.movement(guess) == guess }
