@@ -1,9 +1,10 @@
 # Notes
 
 ## Open questions about the spec
-- **Are there drops?** The spec doesn't mention pieces in hand, so nobody holds any. A check is answered only by a move on the board.
+- **Are there drops?** The spec doesn't mention pieces in hand, so nobody holds any. A check is answered only by a move on the board. With drops, about three in four puzzles of the lesson on slides would have a checkmate that isn't one.
 - **Does a slide cost more than a step?** The spec asks for "few marks", so a step, a jump and a slide count as one mark each.
-- **Is a king that isn't attacked, but can't move, checkmated?** The spec's checkmate needs an attack, so that board is safe.
+- **Is a king that isn't attacked, but can't move, checkmated?** The spec's checkmate needs an attack, so that board is safe. About four in five first puzzles have such a board.
+- **Must a puzzle need what its lesson brings?** The spec accepts any table that fits, so it needn't. In about seven of eight puzzles from 12 on, the king's `?` changes no label under the teacher's table. One attacking `?` on each board would do in about one of twenty puzzles from 8 on, and a rare puzzle on jumps, such as `--seed 399 --puzzle 5`, is solved at par without one. Throwing those away would change the puzzles that seeds give, and make them slower to set.
 
 ## Rules that must always hold
 1. Every puzzle can be solved: the table that it was made from gives each board its label.

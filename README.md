@@ -56,10 +56,11 @@ Working on one puzzle:
 ## What's only tested
 The proofs stop short of the screen and the keyboard.
 - All drawing, including that it follows each edit. The tests read the page back from its characters. They compare the positions with the puzzle's, and the signs, verdicts and explanation with what a separate, plain model of shogi makes of the table that's drawn beside them.
-- What each key does, undo, which cell a hint picks, and that a puzzle keeps its marks and stars while another is open. Long games are compared with a plain model after every key.
+- What each key does, undo, which cell a hint picks, and that a puzzle keeps its marks and stars while another is open. Long games are compared with a plain model after every key, also with keys typed ahead and a terminal that shrinks and grows.
 - That the known pieces' tables are those of shogi. The proofs take them as given.
 - That a lesson has the par that it should, no crowded boards, and no extra `?` before its time.
-- That generating a puzzle finishes. It retries until one is good, which typically takes under a tenth of a second.
+- That generating a puzzle finishes. It retries until one is good, which typically takes a tenth or two of a second, and now and then a whole one.
+- That the game keeps up with a key that's held down.
 - The options, and that the terminal is put back on leaving.
 
 Indexes, arithmetic and each `require` are checked at run time wherever the compiler hasn't ruled out a fault.
