@@ -1,10 +1,7 @@
 # Notes
 
 ## Open questions about the spec
-- **Are there drops?** The spec doesn't mention pieces in hand, so nobody holds any. A check is answered only by a move on the board. With drops, about three in four puzzles of the lesson on slides would have a checkmate that isn't one.
-- **Does a slide cost more than a step?** The spec asks for "few marks", so a step, a jump and a slide count as one mark each.
-- **Is a king that isn't attacked, but can't move, checkmated?** The spec's checkmate needs an attack, so that board is safe. About four in five first puzzles have such a board.
-- **Must a puzzle need what its lesson brings?** The spec accepts any table that fits, so it needn't. In about seven of eight puzzles from 12 on, the king's `?` changes no label under the teacher's table. One attacking `?` on each board would do in about one of twenty puzzles from 8 on, and a rare puzzle on jumps, such as `--seed 399 --puzzle 5`, is solved at par without one. Throwing those away would change the puzzles that seeds give, and make them slower to set.
+None.
 
 ## Rules that must always hold
 1. Every puzzle can be solved: the table that it was made from gives each board its label.
@@ -13,15 +10,32 @@
 4. A slide stops at the first occupied square.
 5. The threats and escapes on the screen are those of the table as it stands now.
 6. Par is honest: some table solves the puzzle with that many marks, and none does with fewer.
+7. While saving works, quitting and starting again never adds or removes a star, and never forgets a hint.
+8. Playing one puzzle never changes the saved work on another, in this course or any other.
+9. A puzzle has a best table exactly when it has a star, and that table solves it.
+10. While saving works, a star or a hint is saved before it's shown, so a closed window or a killed game loses neither.
+11. A file that can't be read, is empty or cut short, or isn't this game's is never changed. Nor is one that another game is using.
+12. A seed always gives the same puzzles. Saved work names its puzzle only by seed and number.
 
 ## Other rules
+- There are no drops. A check is answered only by a move on the board.
+- A step, a jump and a slide count as one mark each.
+- A king that isn't attacked is safe, even if its side can't move.
+- A puzzle needn't need what its lesson brings. The king's `?` may change no label, one attacking `?` may be enough, and a puzzle on jumps may be solved at par without one.
 - The king's side is always to move. The attackers have no king, and nothing promotes.
 - The king's side uses the same table for its `?`, turned half way round.
 - A solved puzzle earns one star, and two if it's solved at par before any hint is taken. Later edits never take a star away, and undoing a hint doesn't bring the second one back.
 - A hint makes one cell the same as the teacher's, missing marks first. There's none while the table is solved at par.
-- The player may go to the next puzzle without solving this one. Each puzzle keeps its marks, undo history and stars until the program ends.
+- The player may go to the next puzzle without solving this one. Each puzzle keeps its undo history until the program ends.
+- A puzzle's best is the solving table with the fewest marks that the player has reached, hinted or not, and on a tie the earlier one. `b` puts it back as one edit, and does nothing if there's none.
+- The record has a row for each puzzle of the course that has a mark, a star or a hint, and for the open one, which is selected first. The selection stops at the ends, and keys that the page doesn't list do nothing.
 - Keys play only while the puzzle is in sight. On the help, any key but `q` just closes it. While the terminal is too small, they do nothing, though `q` and Ctrl-C still quit.
-- Nothing is saved. On leaving, the program prints the seed and the puzzle number to carry on from.
+- What's saved is the course last played, each course's last open puzzle, and each puzzle's marks, stars, best table and whether a hint was taken. A course counts as played once it's on the screen.
+- On leaving, the program prints the course's total and the options that open the same puzzle from the same file.
+- A second game on a file that's in use says so and exits 1. A killed game doesn't block the next.
+- If a save fails, the top line says "Not saved", and it's tried again at each change, every second and on leaving. Leaving while unsaved says so and exits 1, even by Ctrl-C or a signal.
+- A `--save` file whose folder is missing, or that may be read but not written, is a save that fails. The folder isn't made. A home folder that doesn't exist counts as none.
+- If the file is removed during play, the next save makes it again. If something else has taken its place, that's left alone and the save fails.
 - A square next to the king shows the threats that the king would meet there, so the square behind it on a slide's line is shown as attacked.
 - A lesson's new kind of mark is always in the teacher's table, though another table may solve the puzzle without it. Its extra `?` pieces are on at least one board, and not always the same one.
 - Every puzzle has all three labels, and no known piece gives check at the start.
