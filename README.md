@@ -25,6 +25,7 @@ It needs a UTF-8 terminal of at least 80×24.
 | arrows, `h` `j` `k` `l` | Move the cursor in the table |
 | space, Enter | Change the mark: a step and then a slide next to the piece, or a jump farther out |
 | `x`, `c`, `u` | Erase a mark, clear the table, undo |
+| `b` | Put back your best table: the first solution with the fewest marks |
 | Tab, `1` to `6` | Have a board explained |
 | `t` | Take a hint |
 | `n`, `p` | Next and previous puzzle |

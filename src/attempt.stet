@@ -12,6 +12,8 @@ pub type Attempt {
   // The most that any of the player's tables has earned.
   pub readonly stars: Size = 0,
   pub readonly has_had_hint: Bool = false,
+  // The first of the player's smallest solutions.
+  pub readonly best: Movement? = none,
   // The earlier tables, oldest first.
   history: List<Movement> = [],
 }
@@ -19,12 +21,28 @@ pub type Attempt {
   claim stars_earned(@puzzle, @guess, @has_had_hint) <= @stars
   claim every earlier in @history { stars_earned(@puzzle, earlier, @has_had_hint) <= @stars }
 
+  // There's a best table exactly when there's a star, and it solves the puzzle.
+  claim (@best is none) == (@stars == 0)
+  claim if @best is some(kept) { fits(@puzzle.examples, kept) }
+  // No table that the player has reached is better.
+  claim not beats(@puzzle, @guess, @best)
+  claim every earlier in @history { not beats(@puzzle, earlier, @best) }
+
   // Stars come only from the table as it stands, and are never lost. A hint is never forgotten.
   claim every method {
     @stars == max(old @stars, stars_earned(@puzzle, @guess, @has_had_hint))
       and (@has_had_hint or not old @has_had_hint)
       and @puzzle == old @puzzle
   }
+
+  // Only a better table replaces the best, so a tie keeps the earlier one.
+  claim every method {
+    @best == if beats(@puzzle, @guess, old @best) { @guess } else { old @best }
+  }
+
+spec fn beats(puzzle: Puzzle, guess: Movement, best: Movement?) -> Bool {
+  fits(puzzle.examples, guess) and if best is some(kept) { guess.mark_count() < kept.mark_count() }
+}
 
 spec fn stars_earned(puzzle: Puzzle, guess: Movement, has_had_hint: Bool) -> Int {
   if not fits(puzzle.examples, guess) { return 0 }
@@ -75,6 +93,14 @@ pub fn Attempt.clear(edit self) {
   @change_to(Movement.blank())
 }
 
+// Does nothing if there's no best table.
+pub fn Attempt.restore_best(edit self) {
+  claim @has_had_hint == old @has_had_hint
+  claim @guess == (old @best else old @guess)
+
+  if @best is some(kept) { @change_to(kept) }
+}
+
 pub fn Attempt.undo(edit self) {
   claim @has_had_hint == old @has_had_hint
 
@@ -119,7 +145,10 @@ pub fn Attempt.take_hint(edit self) -> Cell? {
 // Every edit goes through here. One that changes nothing leaves nothing to undo.
 fn Attempt.change_to(edit self, guess: Movement) {
   if guess == @guess { return }
-  @stars = max(@stars, @stars_for(guess))
+  earned = @stars_for(guess)
+  is_smaller = if @best is some(kept) { guess.mark_count() < kept.mark_count() } else { true }
+  if earned > 0 and is_smaller { @best = guess }
+  @stars = max(@stars, earned)
   @history.push(@guess)
   @guess = guess
 }

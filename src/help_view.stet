@@ -15,9 +15,9 @@ const rules_text = """
   """
 
 const keys_text = """
-  arrows, hjkl  move the cursor     u  undo          tab, 1-6  explain a board
-  space, enter  change the mark     c  clear all     n, p      next, previous
-  x, backspace  erase the mark      t  take a hint   q         quit
+  arrows, hjkl  move   u  undo         b  best table  tab, 1-6  explain a board
+  space, enter  mark   c  clear all    q  quit        n, p      next, previous
+  x, backspace  erase  t  take a hint
   """
 
 const tables_per_row = 4

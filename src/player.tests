@@ -4,8 +4,17 @@ import ./movement { Cell, Mark, Movement }
 import ./playing { model_accepts }
 import ./puzzle { Puzzle }
 
-// `tables` has each table that can be undone to, and then the current one.
-pub data Page { puzzle: Puzzle, tables: List<Movement>, stars: Int = 0, has_had_hint: Bool = false }
+pub data Page {
+  puzzle: Puzzle,
+  // Each table that can be undone to, and then the current one.
+  tables: List<Movement>,
+  // Every solution that the player has reached, in order.
+  solutions: List<Movement> = [],
+  stars: Int = 0,
+  has_had_hint: Bool = false,
+}
+
+pub fn Page.best(self) -> Movement? { @solutions.sorted_by(each => mark_count(each)).first() }
 
 pub fn Page.guess(self) -> Movement { @tables[@tables.size - 1] }
 
@@ -17,7 +26,11 @@ pub fn mark_count(guess: Movement) -> Int { 25 - guess.marks.count(mark => mark 
 
 fn Page.enter(edit self, guess: Movement) {
   if guess != @guess() { @tables.push(guess) }
-  if model_accepts(@puzzle, guess) { @stars = max(@stars, 1) }
+  if model_accepts(@puzzle, guess) {
+    @stars = max(@stars, 1)
+    @solutions.push(guess)
+  }
+
   if @is_at_par() and not @has_had_hint { @stars = 2 }
 }
 
@@ -87,6 +100,7 @@ pub fn Player.press(edit self, key: Char) {
     'x' => page.enter(guess.with_mark(cursor, :blank))
     'c' => page.enter(Movement.blank())
     'u' => if page.tables.size > 1 { _ = page.tables.pop() }
+    'b' => if page.best() is some(best) { page.enter(best) }
     't' => if not page.is_at_par() { @take_hint(edit page) }
     '\t' => @picked = (@focus() + 1) % page.puzzle.examples.size
     '1'..='9' => if Int(key) - '0' <= page.puzzle.examples.size { @picked = Int(key) - '1' }

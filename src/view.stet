@@ -56,6 +56,7 @@ fn press_on_puzzle(edit app: App, key: Key) -> Bool {
     :char('x') | :backspace | :delete => app.attempt.erase_mark(app.cursor)
     :char('c') => app.attempt.clear()
     :char('u') => app.attempt.undo()
+    :char('b') => app.attempt.restore_best()
     :char('t') => app.take_hint()
     :tab => app.pick_next_board()
     :char(digit) if digit is '1'..='9' => app.pick_board(Int(digit) - '1')

@@ -201,6 +201,29 @@ test "c clears the table, and can be undone" {
   expect screen_after(" h ccxu") == screen_after(" h ")
 }
 
+// From where the cursor starts, these mark steps forward, right and back-right, which solves the
+// first puzzle with a mark to spare.
+const three_steps = " jl j "
+
+test "b does nothing until the puzzle has been solved" {
+  expect screen_after("b") == screen_after("") and screen_after(" bu") == screen_after("")
+}
+
+test "b puts back the smallest solution, as one edit" {
+  expect screen_after("{three_steps}cb") == screen_after(three_steps)
+  expect screen_after("{three_steps}kxucb") == screen_after("{three_steps}kx")
+  expect screen_after("{three_steps}cbbu") == screen_after("{three_steps}c")
+}
+
+test "of two solutions with as many marks, the earlier is the best" {
+  expect screen_after("{three_steps}kxkh ").contains("Solved at par!")
+  expect screen_after("{three_steps}kxkh b") == screen_after("{three_steps}kxkh")
+}
+
+test "a hinted solution can be the best, and putting it back earns no more" {
+  expect screen_after("ttcb") == screen_after("tt")
+}
+
 test "t puts in one of the teacher's marks, under the cursor" {
   expect screen_after("t").contains("[●]") and screen_after("t").contains("1 mark,")
   expect screen_after("tt").contains("with a little help") and screen_after("tt").contains("★☆")
@@ -273,7 +296,7 @@ fn play(edit game: Game, edit modeled: Player, keys: Str) {
 test "through a long game, the whole page is the plain model's after every key" {
   set_time_limit(120s)
   first = each(1, 4, 11)
-  keys = "hjklhjkl      xcuuuttt\t\t13469?z".char_list()
+  keys = "hjklhjkl      xcbbuuuttt\t\t13469?z".char_list()
   var game = Game.new(4, first), modeled = Player.new(4, first), rng = random.new(first)
 
   // Random keys rarely solve a puzzle, so the game starts by solving one, over par and then at par.
@@ -295,7 +318,7 @@ test "through a long game, the whole page is the plain model's after every key" 
 test "keys that are typed ahead do what they would one at a time" {
   set_time_limit(120s)
   seed = each(0..3)
-  keys = "hjkl   xcut\t14nnnpppp?z".char_list()
+  keys = "hjkl   xcbut\t14nnnpppp?z".char_list()
   var game = Game.new(seed, 2), modeled = Player.new(seed, 2), rng = random.new(seed)
   for _ in 0..30 {
     typed = List.filled_by(rng.below(8), _ => keys[rng.below(keys.size)])
@@ -307,7 +330,7 @@ test "keys that are typed ahead do what they would one at a time" {
 test "as the terminal shrinks and grows, keys act only on the page that's in sight" {
   set_time_limit(120s)
   seed = each(0..3)
-  keys = "hjkl   xcutt\t13np??z".char_list()
+  keys = "hjkl   xcbutt\t13np??z".char_list()
   small_sizes = [(79, 24), (80, 23), (30, 2), (200, 10)]
   var game = Game.new(seed, 2), modeled = Player.new(seed, 2), rng = random.new(seed)
   for _ in 0..40 {
