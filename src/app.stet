@@ -1,5 +1,6 @@
 // What the player has done so far, and what they can do next. It knows nothing about the screen.
 import ./attempt { Attempt }
+import ./course { Course }
 import ./lesson { PuzzleNumber }
 import ./movement { Cell, Offset, cell_at, offset_of }
 import ./puzzle { Puzzle }
@@ -18,12 +19,28 @@ pub type App {
   pub is_help_open: Bool = false,
   // The board that the player has asked about, if any.
   picked_board: Size? = none,
-  // The other puzzles that the player has seen, as they left them.
+  // The course as it was when the open puzzle was opened.
+  earlier: Course,
+  // The other puzzles that the player has seen in this run, with their undo histories.
   set_aside: Map<Int, Attempt> = Map(),
 }
 
-pub fn App.new(seed: Int, number: PuzzleNumber) -> App {
-  App { seed, number, attempt: Attempt.new(Puzzle.generate(seed, number)), wanted_number: number }
+pub fn App.new(seed: Int, take course: Course) -> App {
+  number = course.open_number
+  attempt = resume(seed, course, number)
+  App { seed, number, attempt, wanted_number: number, earlier: course }
+}
+
+fn resume(seed: Int, course: Course, number: PuzzleNumber) -> Attempt {
+  Attempt.resume(Puzzle.generate(seed, number), course.work_on(number))
+}
+
+// All that a later run needs to carry on from here.
+pub fn App.course(self) -> Course {
+  var course = copy @earlier
+  course.keep(@number, @attempt.work())
+  course.open_number = @wanted_number
+  course
 }
 
 // The cursor stays where it is at the edge of the table.
@@ -50,13 +67,10 @@ pub fn App.is_turning(self) -> Bool { @wanted_number != @number }
 
 pub fn App.open_wanted_puzzle(edit self) {
   if not @is_turning() { return }
+  @earlier = @course()
   @set_aside[@number] = @attempt
   @number = @wanted_number
-  @attempt = @set_aside.swap_remove(@number) else Attempt.new(Puzzle.generate(@seed, @number))
-}
-
-pub fn App.total_stars(self) -> Int {
-  @attempt.stars + @set_aside.values().sum(attempt => attempt.stars)
+  @attempt = @set_aside.swap_remove(@number) else resume(@seed, @earlier, @number)
 }
 
 // The board that the teacher explains. Until one is picked, it's the first that comes out wrong.

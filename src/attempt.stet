@@ -1,10 +1,9 @@
 // The player's work on one puzzle.
+import ./course { Work, max_stars }
 import ./example { fits }
 import ./movement { Cell, Movement, cell_count }
 import ./puzzle { Puzzle }
 import ./rules { judge }
-
-pub const max_stars = 2
 
 pub type Attempt {
   pub readonly puzzle: Puzzle,
@@ -54,6 +53,24 @@ pub fn Attempt.new(take puzzle: Puzzle) -> Attempt {
   claim not result.is_solved() and result.stars == 0 and not result.has_had_hint
 
   Attempt { puzzle, guess: Movement.blank() }
+}
+
+pub fn Attempt.work(self) -> Work {
+  Work { guess: @guess, best: @best, stars: @stars, has_had_hint: @has_had_hint }
+}
+
+// Carries on from saved work, with nothing to undo. Its tables are entered again, so even a forged
+// file can't give a star to one that doesn't solve the puzzle.
+pub fn Attempt.resume(take puzzle: Puzzle, work: Work) -> Attempt {
+  var attempt = Attempt.new(puzzle)
+
+  // With both stars, any hint came after the best table.
+  if work.stars < max_stars { attempt.has_had_hint = work.has_had_hint }
+  if work.best is some(best) { attempt.change_to(best) }
+  attempt.has_had_hint = work.has_had_hint
+  attempt.change_to(work.guess)
+  attempt.history.clear()
+  attempt
 }
 
 pub fn Attempt.is_solved(self) -> Bool {

@@ -54,3 +54,17 @@ test "undoing a hint doesn't win the second star back" {
   enter(edit attempt, copy attempt.puzzle.answer)
   expect attempt.stars == 1
 }
+
+test "a hint that came after the second star doesn't cost it when the work is resumed" {
+  var attempt = Attempt.new(Puzzle.generate(1, 1))
+  enter(edit attempt, copy attempt.puzzle.answer)
+  attempt.clear()
+  _ = attempt.take_hint()
+  resumed = Attempt.resume(attempt.puzzle, attempt.work())
+  expect resumed.stars == 2 and resumed.has_had_hint and resumed.work() == attempt.work()
+}
+
+test "a best table that doesn't solve the puzzle isn't believed" {
+  forged = Work { best: Movement.blank(), stars: 2, has_had_hint: true }
+  expect Attempt.resume(Puzzle.generate(1, 1), forged).work() == Work { has_had_hint: true }
+}

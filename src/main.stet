@@ -7,6 +7,7 @@ import screen_io { ScreenIo }
 import terminal
 import extra/term_ui as ui
 import ./app { App }
+import ./course { Course }
 import ./lesson { PuzzleNumber }
 import ./view
 
@@ -39,12 +40,14 @@ fn run_on_screen(edit app: App) -> ui.Ending {
 
 fn main() -> u8 {
   options = cli.read<Options>("missing-piece") catch e { return cli.report(e) }
-  var app = App.new(options.seed else Random.below(fresh_seeds), options.puzzle)
+  var course = Course.new()
+  course.open_number = options.puzzle
+  var app = App.new(options.seed else Random.below(fresh_seeds), course)
   ending = run_on_screen(edit app) catch e {
     return io.report(1, "missing-piece: can't use the terminal: {e}")
   }
 
-  stars = app.total_stars().with_noun("star", "stars")
+  stars = app.course().total_stars().with_noun("star", "stars")
   Console.print(
     "You earned {stars}. To carry on, run with --seed {app.seed} --puzzle {app.wanted_number}"
   )

@@ -81,6 +81,11 @@ fn Player.turn_to(edit self, number: Int) {
   (@number, @picked) = (number, none)
 }
 
+pub fn Player.restart(edit self) {
+  for _, edit page in @pages { page.tables = [page.guess()] }
+  self = Player { seed: @seed, number: @number, pages: @pages }
+}
+
 pub fn Player.press(edit self, key: Char) {
   if @is_terminal_small { return }
   if @is_reading_help {

@@ -1,8 +1,9 @@
 // Draws the page that a puzzle is played on: the table at the left, and the boards beside it.
 import extra/tui { Frame }
 import ./app { App }
-import ./attempt { Attempt, max_stars }
+import ./attempt { Attempt }
 import ./board_view { sign_look }
+import ./course { max_stars }
 import ./movement_view
 import ./palette
 import ./signs { Sign }
@@ -17,7 +18,7 @@ pub fn draw(edit page: Frame, app: App) {
   page.put(1, 0, "Invent the Missing Piece", palette.heading)
   place = "Puzzle {app.number}: {puzzle.lesson.title}"
   page.put(30, 0, place, palette.plain)
-  total = "★ {app.total_stars()}"
+  total = "★ {app.course().total_stars()}"
   page.put(page.columns - 2 - total.char_count(), 0, total, palette.star)
 
   page.put(1, 2, "HOW ? MOVES", palette.heading)

@@ -1,6 +1,7 @@
 // What the teacher says.
-import ./attempt { Attempt, max_stars }
+import ./attempt { Attempt }
 import ./board { Board, Move, Square, square_count, square_name }
+import ./course { max_stars }
 import ./movement { Movement }
 import ./rules { judge, legal_replies, threatens }
 

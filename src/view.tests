@@ -1,5 +1,6 @@
 // A Session runs the view with no terminal.
 import random
+import ./course { Course }
 import ./diagrams { random_movement }
 import ./model
 import ./movement
@@ -7,6 +8,12 @@ import ./player { Player, mark_count }
 import ./playing { model_accepts, wasteful_answer }
 import ./puzzle { Puzzle }
 import ./screen { Screen, modeled_board }
+
+fn app_at(seed: Int, number: Int) -> App {
+  var course = Course.new()
+  course.open_number = number
+  App.new(seed, course)
+}
 
 // Types the keys all at once, and returns what's drawn a moment later.
 fn frame_after(edit session: ui.Session, edit app: App, keys: Str) -> Frame {
@@ -18,7 +25,7 @@ fn frame_after(edit session: ui.Session, edit app: App, keys: Str) -> Frame {
 
 // Returns the text on the screen after these keys are typed.
 fn screen_after(keys: Str, number: Int = 1, size: (Int, Int) = (80, 24)) -> Text {
-  var app = App.new(1, number), session = ui.Session.new(size)
+  var app = app_at(1, number), session = ui.Session.new(size)
   frame_after(edit session, edit app, keys).text()
 }
 
@@ -26,11 +33,17 @@ fn screen_after(keys: Str, number: Int = 1, size: (Int, Int) = (80, 24)) -> Text
 type Game { app: App, session: ui.Session }
 
 fn Game.new(seed: Int, number: Int) -> Game {
-  Game { app: App.new(seed, number), session: ui.Session.new((80, 24)) }
+  Game { app: app_at(seed, number), session: ui.Session.new((80, 24)) }
 }
 
 fn Game.press(edit self, keys: Str) -> Screen {
   Screen.new(frame_after(edit @session, edit @app, keys))
+}
+
+// Starts again from what would be saved.
+fn Game.restart(edit self) -> Screen {
+  self = Game { app: App.new(@app.seed, @app.course()), session: ui.Session.new((80, 24)) }
+  @press("")
 }
 
 fn Game.resize(edit self, size: (Int, Int)) -> Screen {
@@ -96,7 +109,7 @@ test "n and p turn the page, and keep the marks on each" {
 }
 
 test "an n that comes just as the last one's puzzle opens isn't left waiting" {
-  var app = App.new(1, 1), session = ui.Session.new((80, 24))
+  var app = app_at(1, 1), session = ui.Session.new((80, 24))
   session.send_keys("n")
   _ = session.render((edit provider) => with ui.View = edit provider { show(edit app) })
   session.advance(1ms)
@@ -239,7 +252,7 @@ test "? shows the help, and the key that closes it edits nothing" {
 test "after any keys, the ticks on the screen are the plain model's" (presses: List<u8>) {
   set_time_limit(120s)
   keys = "hjklhjkl     xcut\t16np?"
-  var app = App.new(1, 2), session = ui.Session.new((80, 24))
+  var app = app_at(1, 2), session = ui.Session.new((80, 24))
   for choice in presses.first_items(40) {
     at = choice % keys.size
     frame = frame_after(edit session, edit app, keys[at..at + 1])
@@ -313,6 +326,22 @@ test "through a long game, the whole page is the plain model's after every key" 
   // It ends by solving another with hints alone.
   play(edit game, edit modeled, "ncttttttt")
   expect modeled.page().stars == 1 and modeled.pages.get(first)?.stars == 2
+}
+
+test "a game that's started again and again keeps all but its undo history and its cursor" {
+  set_time_limit(120s)
+  seed = each(0..3)
+  keys = "hjkl   xcbbuutttnp".char_list()
+  var game = Game.new(seed, 1), modeled = Player.new(seed, 1), rng = random.new(seed)
+  play(edit game, edit modeled, "khh{keys_for(modeled.page().puzzle.answer)}")
+  for _ in 0..20 {
+    for _ in 0..rng.below(10) {
+      play(edit game, edit modeled, "{keys[rng.below(keys.size)]}")
+    }
+
+    modeled.restart()
+    expect_screen(game.restart(), modeled)
+  }
 }
 
 test "keys that are typed ahead do what they would one at a time" {
