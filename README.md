@@ -29,6 +29,7 @@ It needs a UTF-8 terminal of at least 80×24.
 | Tab, `1` to `6` | Have a board explained |
 | `t` | Take a hint |
 | `n`, `p` | Next and previous puzzle |
+| `r` | Show the record of this course. There, up and down or `k` and `j` move, Enter opens a puzzle, and `r` or Esc goes back |
 | `?` | Show the rules, and how the known pieces move |
 | `q` | Quit |
 

@@ -4,6 +4,7 @@ import ./course { Course }
 import ./lesson { PuzzleNumber }
 import ./movement { Cell, Offset, cell_at, offset_of }
 import ./puzzle { Puzzle }
+import ./record { Record }
 
 // The cell straight ahead of the piece.
 const first_cursor = 7
@@ -17,6 +18,8 @@ pub type App {
   pub readonly wanted_number: PuzzleNumber,
   pub readonly cursor: Cell = first_cursor,
   pub is_help_open: Bool = false,
+  // The record, while its page is open.
+  pub record: Record? = none,
   // The board that the player has asked about, if any.
   picked_board: Size? = none,
   // The course as it was when the open puzzle was opened.
@@ -59,7 +62,11 @@ pub fn App.take_hint(edit self) {
 // puzzle takes longer than a held key does to repeat, so that's left to `open_wanted_puzzle`.
 pub fn App.turn_page(edit self, step: Int) {
   sum = @wanted_number.checked_add(step) else return
-  @wanted_number = PuzzleNumber.of(sum) else return
+  @turn_to(PuzzleNumber.of(sum) else return)
+}
+
+pub fn App.turn_to(edit self, number: PuzzleNumber) {
+  @wanted_number = number
   @picked_board = none
 }
 

@@ -16,8 +16,8 @@ const rules_text = """
 
 const keys_text = """
   arrows, hjkl  move   u  undo         b  best table  tab, 1-6  explain a board
-  space, enter  mark   c  clear all    q  quit        n, p      next, previous
-  x, backspace  erase  t  take a hint
+  space, enter  mark   c  clear all    r  record      n, p      next, previous
+  x, backspace  erase  t  take a hint  q  quit
   """
 
 const tables_per_row = 4

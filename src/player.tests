@@ -52,6 +52,8 @@ pub data Player {
   row: Int = 1,
   picked: Int? = none,
   is_reading_help: Bool = false,
+  // The number of the selected puzzle, while the record is open.
+  selected: Int? = none,
   is_terminal_small: Bool = false,
 }
 
@@ -93,6 +95,11 @@ pub fn Player.press(edit self, key: Char) {
     return
   }
 
+  if @selected is some(number) {
+    @press_on_record(number, key)
+    return
+  }
+
   var page = @page()
   guess = page.guess()
   cursor = @cursor()
@@ -101,7 +108,7 @@ pub fn Player.press(edit self, key: Char) {
     'l' => @column = min(@column + 1, 4)
     'k' => @row = max(@row - 1, 0)
     'j' => @row = min(@row + 1, 4)
-    ' ' => page.enter(guess.with_mark(cursor, next_mark(cursor, guess.marks[cursor])))
+    ' ' | '\r' => page.enter(guess.with_mark(cursor, next_mark(cursor, guess.marks[cursor])))
     'x' => page.enter(guess.with_mark(cursor, :blank))
     'c' => page.enter(Movement.blank())
     'u' => if page.tables.size > 1 { _ = page.tables.pop() }
@@ -109,6 +116,7 @@ pub fn Player.press(edit self, key: Char) {
     't' => if not page.is_at_par() { @take_hint(edit page) }
     '\t' => @picked = (@focus() + 1) % page.puzzle.examples.size
     '1'..='9' => if Int(key) - '0' <= page.puzzle.examples.size { @picked = Int(key) - '1' }
+    'r' => @selected = @number
     '?' => @is_reading_help = true
     else => {}
   }
@@ -116,6 +124,38 @@ pub fn Player.press(edit self, key: Char) {
   @pages[@number] = page
   if key == 'n' { @turn_to(@number + 1) }
   if key == 'p' and @number > 1 { @turn_to(@number - 1) }
+}
+
+fn Player.listed_numbers(self) -> List<Int> {
+  @pages
+    .filter_map((number, page) => {
+      is_played = mark_count(page.guess()) > 0 or page.stars > 0 or page.has_had_hint
+      if is_played or number == @number { number } else { none }
+    })
+    .sorted()
+}
+
+fn Player.press_on_record(edit self, selected: Int, key: Char) {
+  match key {
+    'k' => @selected = @listed_numbers().filter(number => number < selected).max() else selected
+    'j' => @selected = @listed_numbers().filter(number => number > selected).min() else selected
+    'r' | '\r' => @selected = none
+    else => {}
+  }
+
+  if key == '\r' { @turn_to(selected) }
+}
+
+pub fn Player.record_rows(self) -> List<Text> {
+  @listed_numbers().map(number => {
+    page = @pages.get(number) else panic("the page hasn't been seen")
+    pointer = if @selected == number { "▸ " } else { "" }
+    stars = ["☆☆", "★☆", "★★"][page.stars]
+    best = page.best().map(each => "{mark_count(each)}") else "-"
+    par = mark_count(page.puzzle.answer)
+    hint = if page.has_had_hint { " hint" } else { "" }
+    "{pointer}{number} {page.puzzle.lesson.title} {stars} {best} {par}{hint}"
+  })
 }
 
 fn Player.take_hint(edit self, edit page: Page) {

@@ -3,9 +3,9 @@ import extra/tui { Frame }
 import ./app { App }
 import ./attempt { Attempt }
 import ./board_view { sign_look }
-import ./course { max_stars }
 import ./movement_view
 import ./palette
+import ./score_view
 import ./signs { Sign }
 import ./teacher
 
@@ -15,11 +15,8 @@ const key_summary = "arrows move  space mark  u undo  t hint  tab board  n/p puz
 pub fn draw(edit page: Frame, app: App) {
   puzzle = app.attempt.puzzle
   guess = app.attempt.guess
-  page.put(1, 0, "Invent the Missing Piece", palette.heading)
   place = "Puzzle {app.number}: {puzzle.lesson.title}"
-  page.put(30, 0, place, palette.plain)
-  total = "★ {app.course().total_stars()}"
-  page.put(page.columns - 2 - total.char_count(), 0, total, palette.star)
+  score_view.draw_top_line(edit page, "Invent the Missing Piece", place, app.course().total_stars())
 
   page.put(1, 2, "HOW ? MOVES", palette.heading)
   page.put(5, 3, "forward", palette.muted)
@@ -30,8 +27,7 @@ pub fn draw(edit page: Frame, app: App) {
     "{guess.mark_count().with_noun("mark", "marks")}, par {puzzle.par()}",
     palette.plain,
   )
-  stars = app.attempt.stars
-  page.put(14, 2, "★".repeat(stars) + "☆".repeat(max_stars - stars), palette.star)
+  score_view.draw_stars(edit page, 14, 2, app.attempt.stars)
   draw_legend(edit page, 1, 11)
 
   focus = app.board_in_focus()

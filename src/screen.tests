@@ -117,6 +117,13 @@ pub fn Screen.explanation(self) -> Text { @words_at(0, 20, 80) }
 // What the teacher says about the puzzle, which may take two rows.
 pub fn Screen.comment(self) -> Text { "{"{@words_at(10, 21, 70)} {@words_at(10, 22, 70)}".trim()}" }
 
+// The record's rows, with one space between their words.
+pub fn Screen.record_rows(self) -> List<Text> {
+  List
+    .filled_by(20, index => @text_at(0, 3 + index, 80).words().list().join(" "))
+    .filter(row => not row.is_empty())
+}
+
 table symbol_for(sign: Str) -> Str {
   "quiet"          => "·"
   "known_threat"   => "+"

@@ -5,17 +5,19 @@ import ./app { App }
 import ./help_view
 import ./palette
 import ./puzzle_view
+import ./record { Record }
+import ./record_view
 
 const page_columns = 80
 const page_rows = 24
 
 // What's in sight. It decides both what's drawn and what a key does, so that no key changes
 // something that the player can't see.
-type Page = size_notice | help | puzzle
+type Page = size_notice | help | record | puzzle
 
 fn page_in_sight(app: App, columns: Int, rows: Int) -> Page {
   if columns < page_columns or rows < page_rows { return :size_notice }
-  if app.is_help_open { :help } else { :puzzle }
+  if app.is_help_open { :help } else if app.record is not none { :record } else { :puzzle }
 }
 
 // This runs again after every key, so the state changes only inside the handlers.
@@ -26,7 +28,7 @@ pub fn show(edit app: App) {
   ui.with_size((columns, rows) => {
     page = page_in_sight(app, columns, rows)
     ui.intercept_keys(event => event is :key(key, :plain) and press(edit app, page, key))
-    ui.canvas((edit frame) => draw(edit frame, page, app))
+    ui.canvas((edit frame) => draw(edit frame, page_in_sight(app, columns, rows), app))
   })
 }
 
@@ -36,6 +38,7 @@ fn press(edit app: App, page: Page, key: Key) -> Bool {
     (_, :char('q')) => ui.quit()
     (:size_notice, _) => return false
     (:help, _) => app.is_help_open = false
+    (:record, _) => return press_on_record(edit app, key)
     (:puzzle, :char('n')) => app.turn_page(1)
     (:puzzle, :char('p')) => app.turn_page(-1)
     (:puzzle, _) => return press_on_puzzle(edit app, key)
@@ -60,7 +63,24 @@ fn press_on_puzzle(edit app: App, key: Key) -> Bool {
     :char('t') => app.take_hint()
     :tab => app.pick_next_board()
     :char(digit) if digit is '1'..='9' => app.pick_board(Int(digit) - '1')
+    :char('r') => app.record = Record.new(app.course())
     :char('?') => app.is_help_open = true
+    else => return false
+  }
+
+  true
+}
+
+fn press_on_record(edit app: App, key: Key) -> Bool {
+  edit record = app.record else panic("the record is in sight")
+  match key {
+    :up | :char('k') => record.move_up()
+    :down | :char('j') => record.move_down()
+    :enter => {
+      app.turn_to(record.selected_number())
+      app.record = none
+    }
+    :escape | :char('r') => app.record = none
     else => return false
   }
 
@@ -74,11 +94,15 @@ fn draw(edit frame: Frame, page: Page, app: App) {
       frame.put(0, 1, "or press q to quit.", palette.plain)
     }
     :help => draw_centered(edit frame, (edit sheet) => help_view.draw(edit sheet))
+    :record => {
+      record = app.record else panic("the record is in sight")
+      draw_centered(edit frame, (edit sheet) => record_view.draw(edit sheet, app, record))
+    }
     :puzzle => draw_centered(edit frame, (edit sheet) => puzzle_view.draw(edit sheet, app))
   }
 }
 
-// The help and the puzzle have a fixed size, and sit in the middle of a larger terminal.
+// A page has a fixed size, and sits in the middle of a larger terminal.
 fn draw_centered(edit frame: Frame, draw_page: fn(edit Frame)) {
   var sheet = Frame.new((page_columns, page_rows))
   draw_page(edit sheet)

@@ -1,6 +1,6 @@
 // A Session runs the view with no terminal.
 import random
-import ./course { Course }
+import ./course { Course, Work }
 import ./diagrams { random_movement }
 import ./model
 import ./movement
@@ -296,7 +296,14 @@ fn expect_screen(shown: Screen, modeled: Player) {
   expect (top_row == "Make the terminal 80×24,") == modeled.is_terminal_small
   if modeled.is_terminal_small { return }
   expect (top_row == "How to play") == modeled.is_reading_help
-  if not modeled.is_reading_help { expect_page(shown, modeled) }
+  expect (top_row == "Your record") == (modeled.selected is not none)
+  if modeled.selected is not none {
+    expect shown.words_at(30, 0, 30) == "Seed {modeled.seed}"
+    expect shown.words_at(60, 0, 20) == "★ {modeled.pages.values().sum(each => each.stars)}"
+    expect shown.record_rows() == modeled.record_rows()
+  } else if not modeled.is_reading_help {
+    expect_page(shown, modeled)
+  }
 }
 
 fn play(edit game: Game, edit modeled: Player, keys: Str) {
@@ -373,9 +380,69 @@ test "as the terminal shrinks and grows, keys act only on the page that's in sig
   }
 }
 
+test "through visits to the record, every page is the plain model's" {
+  set_time_limit(120s)
+  seed = each(0..3)
+  puzzle_keys = "hjkl  xcbuttnnp".char_list()
+  record_keys = "kkkkjj tbcunp?".char_list()
+  var game = Game.new(seed, 1), modeled = Player.new(seed, 1), rng = random.new(seed)
+  play(edit game, edit modeled, "khh{keys_for(modeled.page().puzzle.answer)}n")
+  for leaving in "\rr".repeat(8).chars {
+    on_puzzle = List.filled_by(rng.below(8), _ => "{puzzle_keys[rng.below(puzzle_keys.size)]}")
+    on_record = List.filled_by(rng.below(5), _ => "{record_keys[rng.below(record_keys.size)]}")
+    play(edit game, edit modeled, "{on_puzzle.join("")}r{on_record.join("")}{leaving}")
+  }
+}
+
+test "the record lists the puzzles that were played and the open one, and Enter opens one" {
+  var game = Game.new(1, 1)
+  shown = game.press(" jjl nntnnr")
+  expect shown.words_at(30, 0, 30) == "Seed 1" and shown.words_at(60, 0, 20) == "★ 2"
+  expect shown.record_rows() == ["1 First steps ★★ 2 2", "3 Slides ☆☆ - 3 hint", "▸ 5 Jumps ☆☆ - 4"]
+  expect game.press("t ").record_rows() == shown.record_rows()
+
+  opened = game.press("k\r")
+  expect opened.words_at(30, 0, 30) == "Puzzle 3: Slides"
+  expect opened.guess() == movement.Movement.from_picture("..... .S... ..... ..... .....")
+  expect game.press("r").record_rows() == ["1 First steps ★★ 2 2", "▸ 3 Slides ☆☆ - 3 hint"]
+}
+
+test "the record takes the arrows and Esc too" {
+  expect screen_after("tnr\x1b[A") == screen_after("tnrk")
+  expect screen_after("tnrk\x1b[B") == screen_after("tnr")
+  expect screen_after("tnrk\x1b") == screen_after("tn")
+}
+
+test "a long record scrolls as needed, and stops at its ends" {
+  var course = Course.new()
+  for number in reverse 1..1001 { course.keep(number, Work { has_had_hint: true }) }
+  course.open_number = 500
+  var game = Game { app: App.new(1, course), session: ui.Session.new((80, 24)) }
+  for (keys, first, selected) in [
+    ("r", 482, 500),
+    ("{"k".repeat(18)}", 482, 482),
+    ("k", 481, 481),
+    ("{"j".repeat(19)}", 482, 500),
+    ("{"j".repeat(510)}", 982, 1000),
+    ("{"k".repeat(1010)}", 1, 1),
+  ] {
+    rows = game.press(keys).record_rows()
+    expect rows.size == 19
+    for index, row in rows {
+      expect row.starts_with("{if first + index == selected { "▸ " } else { "" }}{first + index} ")
+    }
+  }
+}
+
+test "the longest seed and puzzle number fit on the record" {
+  shown = Game.new(Int.min_value(), Int.max_value()).press("tr")
+  expect shown.words_at(30, 0, 30) == "Seed {Int.min_value()}"
+  expect shown.record_rows() == ["▸ {Int.max_value()} Both sides ☆☆ - 6 hint"]
+}
+
 test "q quits, whatever is on the screen" {
   var game = Game.new(1, 1)
-  _ = game.press(each("", "?"))
+  _ = game.press(each("", "?", "r"))
   _ = game.resize(each((80, 24), (79, 24)))
   _ = game.press("q")
   expect game.session.has_quit()

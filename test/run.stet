@@ -46,7 +46,7 @@ fn main() {
   wait_for(terminal, edit screen, "Puzzle 13")
 
   // It keeps up with any key that's held. Both n and p pass over puzzles that haven't been seen.
-  for key in "nphjkl xcbut\t1?".chars { hold(terminal, edit screen, key) }
+  for key in "nphjkl xcbut\t1?r".chars { hold(terminal, edit screen, key) }
   wait_for(terminal, edit screen, "Puzzle 13")
 
   // Holding n skips ahead without a long wait.
