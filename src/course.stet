@@ -1,4 +1,5 @@
 // What's kept of one seed's puzzles. It holds no puzzle, since a thousand take minutes to set.
+import bytes { Bytes }
 import ./lesson { PuzzleNumber }
 import ./movement { Movement }
 
@@ -19,6 +20,7 @@ pub type Course {
 }
 
 pub Course is Equal
+pub Course is Bytes
 
 pub fn Course.new() -> Course { Course {} }
 

@@ -1,5 +1,6 @@
 // A piece's movement table: a grid of five by five cells, with the piece in the middle. The eight
 // cells around it hold steps or slides, and the sixteen beyond those hold jumps.
+import bytes { Bytes }
 
 pub const grid_width = 5
 pub const cell_count = 25
@@ -40,6 +41,7 @@ pub type Movement { pub readonly marks: [Mark; cell_count] }
   claim every cell in 0..cell_count { can_hold(cell, @marks[cell]) }
 
 pub Movement is Equal
+pub Movement is Bytes
 
 pub fn Movement.blank() -> Movement { Movement { marks: [:blank; cell_count] } }
 
