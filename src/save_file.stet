@@ -1,0 +1,111 @@
+// The file that holds a player's progress, which one game at a time may use.
+//
+// A game shows that it's using the file by locking it, and the system ends that lock however the
+// game ends. A save replaces the file, so the new one is locked before it gets the name.
+import file_details
+import io
+import system { Overwrite }
+import ./course { Course }
+import ./progress { Progress, header }
+
+pub type SaveFile {
+  pub readonly path: Path,
+  // Includes whatever couldn't be saved.
+  pub readonly progress: Progress = Progress.new(),
+  // None until there's a file.
+  locked: io.File? = none,
+  // What this game last found or put in the file, and what a save that failed may have put there.
+  contents: List<u8>? = none,
+  unconfirmed: List<u8>? = none,
+}
+
+// The file is empty, cut short, damaged or some other program's.
+pub data NotASavedGame {}
+
+// Changes nothing on the disk. If there's no file, the first save makes it.
+pub fn SaveFile.open(path: Path) -> SaveFile {
+  file = lock(path) else return SaveFile { path }
+
+  // Another program's file may be too large to read whole.
+  if file.read_exact(0, header.size) != copy header.bytes { fail NotASavedGame {} }
+  contents = file.read_all()
+  progress = Progress.decode(contents) else fail NotASavedGame {}
+  SaveFile { path, progress, locked: file, contents }
+}
+
+// Whether opening or saving failed because another game got there first.
+pub fn is_in_use(error: io.Error) -> Bool { error.reason is :busy | :exists | :changed }
+
+// Returns none if there's no file.
+fn lock(path: Path) -> io.File? {
+  found = try io.stat(path)
+  if found.kind is :folder { fail io.error(path, :is_folder) }
+  if found.kind is not :file { fail io.error(path, :not_file) }
+
+  // Unlike opening it to write, this works for a file that the player may only read.
+  file = match Disk.open(:path(path), :manage, :default) {
+    :ok(handle) => io.File.of(handle, path.display())
+    :failed(reason) => fail io.error(path, reason)
+  }
+
+  file.lock(0s)
+
+  // Another game may have saved since it was opened, which released the lock on the old file.
+  if not has_name(file, path) { fail io.error(path, :busy) }
+  file
+}
+
+fn has_name(file: io.File, path: Path) -> Bool {
+  io.stat(path) is some(found) and found.is_same_file(file.stat())
+}
+
+// Whatever fails, the file is whole. It holds either what it did before or all of the progress.
+pub fn SaveFile.save(edit self, seed: Int, take course: Course) {
+  @progress.keep(seed, course)
+  overwrite = @reclaim()
+
+  // A link stays a link.
+  target = file_details.resolve_link(@path)
+  name = target.name() else fail io.error(@path, :is_folder)
+  folder = match FileInfo.open_parent(target, :manage) {
+    :ok(handle) => handle
+    :failed(reason) => fail io.error(@path, reason)
+  }
+
+  draft = match Disk.draft(folder, name.bytes, overwrite, none) {
+    :ok(handle) => io.File.of(handle, @path.display())
+    :failed(reason) => fail io.error(@path, reason)
+  }
+
+  contents = @progress.encode()
+  fill(draft, contents) catch e {
+    _ = Disk.unlink(draft.handle)
+    fail e
+  }
+
+  @unconfirmed = contents
+  match Disk.publish(draft.handle, even_if_canceled: true, stays_open: true) {
+    :done => (@locked, @contents) = (draft, @unconfirmed.take())
+    :failed(reason) => fail io.error(@path, reason)
+    else => fail io.error(@path, :other)
+  }
+
+  io.sync_parent(target)
+}
+
+fn fill(draft: io.File, contents: [u8]) {
+  draft.lock(0s)
+  draft.add(contents)
+  draft.sync()
+}
+
+// Says what a save may replace. The locked file may have gone, as when a disk is taken out and put
+// back, and another game may have saved there meanwhile. That game's work mustn't be lost.
+fn SaveFile.reclaim(edit self) -> Overwrite {
+  if @locked is some(file) and has_name(file, @path) { return :writable }
+  file = lock(@path) else return :nothing
+  found = file.read_all()
+  if @contents != found and @unconfirmed != found { fail io.error(@path, :changed) }
+  (@locked, @contents) = (file, found)
+  :writable
+}
