@@ -17,8 +17,17 @@ The puzzles never run out. They start with steps, add slides at puzzle 3 and jum
 It needs a UTF-8 terminal of at least 80×24.
 
     stet build
-    tmp/main                        # a new course of puzzles
-    tmp/main --seed 1 --puzzle 5    # the same course each time, from its fifth puzzle
+    tmp/main    # carries on where you left off, or starts your first course
+
+A course is a seed, which always gives the same puzzles. Each puzzle's marks, stars and best table, and whether you took a hint, are kept in `.missing-piece` in your home folder. Undo history isn't kept. One game at a time can use a file.
+
+| Option | What it does |
+|-|-|
+| `--seed N` | Open that course, at the puzzle where you left it |
+| `--puzzle N` | Open that puzzle, in whichever course opens |
+| `--new` | Start a new course, and keep the others. Not with `--seed` |
+| `--save FILE` | Use that file instead, so that pupils can share a machine |
+| `--no-save` | Read and write nothing. Not with `--save` |
 
 | Key | What it does |
 |-|-|

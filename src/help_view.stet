@@ -20,6 +20,8 @@ const keys_text = """
   x, backspace  erase  t  take a hint  q  quit
   """
 
+const options_text = "Options: --seed N  --puzzle N  --new  --save FILE  --no-save  --help"
+
 const tables_per_row = 4
 
 pub fn draw(edit page: Frame) {
@@ -34,5 +36,6 @@ pub fn draw(edit page: Frame) {
     movement_view.draw(edit page, left, top + 1, kind.movement(Movement.blank()), kind)
   }
 
-  for row, line in keys_text.lines() { page.put(1, 21 + row, line, palette.plain) }
+  for row, line in keys_text.lines() { page.put(1, 20 + row, line, palette.plain) }
+  page.put(1, 23, options_text, palette.muted)
 }

@@ -4,20 +4,45 @@
 import cli
 import io
 import screen_io { ScreenIo }
+import settings
+import shlex
 import terminal
+import unix { SignalKind }
 import extra/term_ui as ui
 import ./app { App }
 import ./course { Course }
 import ./lesson { PuzzleNumber }
+import ./progress { Progress }
+import ./save_file { NotASavedGame, SaveFile, is_in_use }
 import ./view
 
-// Invent the Missing Piece: a shogi puzzle.
+// Invent the Missing Piece: a shogi puzzle. With no options, it carries on where you left off.
+// In the game, ? shows the keys, such as b for your best table and r for your record.
 data Options {
-  seed: Int?,                // set the same puzzles as another run with this seed
-  puzzle: PuzzleNumber = 1,  // start at puzzle N
+  seed: Int?,             // open the course with this seed
+  puzzle: PuzzleNumber?,  // open puzzle N of the course
+  new: Bool,              // start a new course, and keep the others
+  save: cli.File?,        // keep progress in FILE, and not in ~/.missing-piece
+  no_save: Bool,          // read and write nothing
 }
+  where not new or seed is none, "--new can't be used with --seed",
+    not no_save or save is none, "--save can't be used with --no-save"
 
-Options is cli.Cli
+Options is cli.Cli { save as "--save FILE" }
+
+// Why the game doesn't start.
+type Refusal = no_home | in_use(Text) | not_a_saved_game(Text) | unreadable(io.Error)
+
+Refusal is Shown {
+  fn text(self) -> LogLine {
+    match self {
+      :no_home => "there's no home folder to save in, so run with --save FILE or --no-save"
+      :in_use(path) => "{path} is in use by another game"
+      :not_a_saved_game(path) => "{path} is damaged, or isn't a saved game"
+      :unreadable(cause) => "can't read {cause}"
+    }
+  }
+}
 
 // A fresh seed is short enough to pass on to a friend.
 const fresh_seeds = 1_000_000
@@ -26,31 +51,78 @@ const fresh_seeds = 1_000_000
 const time_to_stop = 5s
 
 // Takes over the terminal, runs the view until it ends, and then puts the terminal back.
-fn run_on_screen(edit app: App) -> ui.Ending {
-  (ending, received) = terminal.full_screen(time_to_stop, screen => with ScreenIo = screen.io() {
+fn run_on_screen(edit app: App) -> (ui.Ending, SignalKind?) {
+  terminal.full_screen(time_to_stop, screen => with ScreenIo = screen.io() {
     ui.run(edit app, (edit draft, edit provider) => with ui.View = edit provider {
       view.show(edit draft)
     })
   })
+}
 
-  // If a signal stopped the program, it exits by that signal once main has returned.
-  if received is some(signal) { Signals.exit_with_signal(signal) }
-  ending
+// Returns none if there's no home folder.
+fn file_in_home() -> Path? {
+  path = try settings.path("HOME/.missing-piece")
+  if FileInfo.open_parent(path, :read) is :failed(:missing | :not_folder) { return none }
+  path
+}
+
+// Returns none for --no-save.
+fn open_save_file(options: Options) -> SaveFile? {
+  if options.no_save { return none }
+  path = options.save?.path() else file_in_home() else fail Refusal.no_home
+  SaveFile.open(path) catch e {
+    match e {
+      NotASavedGame(_) => fail Refusal.not_a_saved_game(path.display())
+      io.Error(cause) if is_in_use(cause) => fail Refusal.in_use(path.display())
+      io.Error(cause) => fail Refusal.unreadable(cause)
+    }
+  }
+}
+
+fn open_course(options: Options, progress: Progress) -> App {
+  last_seed = if options.new { none } else { progress.last_seed }
+  seed = options.seed else last_seed else progress.unplayed_seed(Random.below(fresh_seeds))
+  var course = progress.course_of(seed)
+  if options.puzzle is some(number) { course.open_number = number }
+  App.new(seed, course)
+}
+
+// Returns why it failed, if it did.
+fn save(edit file: SaveFile?, seed: Int, course: Course) -> io.Error? {
+  edit opened = try file
+  opened.save(seed, course) catch e { return e }
+  none
+}
+
+fn parting_line(options: Options, app: App) -> Text {
+  stars = app.course().total_stars().with_noun("star", "stars")
+  file_option = if options.save is some(file) {
+    // A name that begins with a dash would be taken for an option.
+    "--save{if file.text().starts_with("-") { "=" } else { " " }}{shlex.quote(file.text())} "
+  } else if options.no_save {
+    "--no-save "
+  } else {
+    ""
+  }
+
+  place = "--seed {app.seed} --puzzle {app.wanted_number}"
+  "You earned {stars}. To carry on, run with {file_option}{place}"
 }
 
 fn main() -> u8 {
   options = cli.read<Options>("missing-piece") catch e { return cli.report(e) }
-  var course = Course.new()
-  course.open_number = options.puzzle
-  var app = App.new(options.seed else Random.below(fresh_seeds), course)
-  ending = run_on_screen(edit app) catch e {
+  var file = open_save_file(options) catch e { return io.report(1, "missing-piece: {e}") }
+  var app = open_course(options, file?.progress else Progress.new())
+  (ending, signal) = run_on_screen(edit app) catch e {
     return io.report(1, "missing-piece: can't use the terminal: {e}")
   }
 
-  stars = app.course().total_stars().with_noun("star", "stars")
-  Console.print(
-    "You earned {stars}. To carry on, run with --seed {app.seed} --puzzle {app.wanted_number}"
-  )
+  failure = save(edit file, app.seed, app.course())
+  Console.print(parting_line(options, app))
+  if failure is some(cause) { return io.report(1, "missing-piece: Not saved: {cause}") }
+
+  // If a signal stopped the program, it exits by that signal once main has returned.
+  if signal is some(kind) { Signals.exit_with_signal(kind) }
   match ending {
     :quit => 0
     :interrupted => 130  // as a shell reports Ctrl-C

@@ -1,9 +1,17 @@
 // These tests run the real main on a fake terminal. Time is simulated, so waiting takes no time.
+import io
 import sockets { FakeSignals }
-import system { FakeEnv, FakeLog, FakeStdin, FakeStdout }
+import system { FakeDisk, FakeEnv, FakeLog, FakeStdin, FakeStdout }
 import unix { FakeTerminal }
 
-with Env = FakeEnv.new(),
+fn disk_with_home() -> FakeDisk {
+  var disk = FakeDisk.new()
+  disk.files["/home/ann/.profile"] = []
+  disk
+}
+
+with Env = FakeEnv { vars: Map.of_pairs([("HOME", "/home/ann")]) },
+  Fs, Disk, FileInfo, FileControl = disk_with_home(),
   Log = FakeLog.new(),
   Signals = FakeSignals.new(),
   Stdin = FakeStdin { input: [], stays_open: true },
@@ -35,6 +43,7 @@ test "the terminal is put back after SIGTERM" {
 test "it says so if there's no terminal" {
   Terminal.attached = false
   expect main() == 1 and Log.lines.any(line => line.contains("can't use the terminal"))
+  expect not io.exists("/home/ann/.missing-piece")
 }
 
 test "it says how to carry on" {

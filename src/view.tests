@@ -485,3 +485,8 @@ test "a larger terminal shows the same page, in the middle" {
   larger = screen_after(" ", size: (100, 30)).lines()[3..27]
   expect larger.map(line => "{line.trim_end().trim_prefix(" ".repeat(10))}") == page
 }
+
+test "the help gives the keys for the best table and the record, and the options" {
+  expect screen_after("?")
+    .contains(each("b  best table", "r  record", "--new  --save FILE  --no-save"))
+}

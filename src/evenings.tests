@@ -1,0 +1,178 @@
+// These tests run the real main again and again, on a simulated machine with terminals and a disk.
+import extra/tui
+import server/scenarios {
+  HostProcess, becomes_true, read_file, read_file_bytes, run_command, start_command, wait,
+  write_file,
+}
+import ./main
+import ./movement { Movement }
+import ./screen { Screen }
+
+const home_file = "/home/ann/.missing-piece"
+
+// From where the cursor starts, these mark steps forward and back-right, and then go back there.
+// That solves the first puzzle of seed 1 at par.
+const two_steps = " jjl kkh"
+const one_step = Movement.from_picture("..... ..s.. ..... ..... .....")
+const solution = Movement.from_picture("..... ..s.. ..... ...s. .....")
+
+fn at_home(story: fn()) {
+  files: [(Str, [u8])] = [("/home/ann/.profile", ""), ("dir/other", "")]
+  scenarios.run(main.main, autostart: false, settings: ["HOME=/home/ann"], files: files, story)
+}
+
+fn screen(game: HostProcess) -> Screen {
+  var pane = tui.Pane.new(80, 24, 0)
+  _ = pane.push(game.terminal_output().bytes)
+  Screen.new(pane.frame(0))
+}
+
+fn start(arguments: Str) -> HostProcess {
+  game = start_command(arguments, has_terminal: true)
+  expect becomes_true(2s, () => game.terminal_output().contains("MOVES"))
+  game
+}
+
+fn press(game: HostProcess, keys: Str) -> Screen {
+  game.type_text(keys)
+  wait(200ms)
+  screen(game)
+}
+
+// Returns the parting line.
+fn quit(game: HostProcess) -> Text {
+  game.type_text("q")
+  expect game.wait_for_exit(2s) == 0
+  (_, line) = game.stdout().cut_text("You earned")
+  "You earned{(line else panic("there's no parting line")).trim_end()}"
+}
+
+fn expect_puzzle(shown: Screen, number: Int, guess: Movement, total: Int) {
+  expect shown.words_at(30, 0, 30).starts_with("Puzzle {number}:") and shown.guess() == guess
+  expect shown.words_at(70, 0, 10) == "★ {total}"
+}
+
+fn stars(shown: Screen) -> Text { shown.text_at(14, 2, 2) }
+
+// Checks that the game exits with 1 and says this, without taking over the screen.
+fn expect_refusal(arguments: Str, message: Str) {
+  game = start_command(arguments, has_terminal: true)
+  expect game.wait_for_exit(2s) == 1
+  expect game.terminal_output().contains(message) and not game.terminal_output().contains("\x1b")
+}
+
+fn play_first_evening() {
+  game = start("--seed 1")
+  _ = press(game, "{two_steps}n ")
+  expect quit(game) == "You earned 2 stars. To carry on, run with --seed 1 --puzzle 2"
+}
+
+test "with no options, the last course carries on, with nothing to undo" with scenarios {
+  at_home(() => {
+    play_first_evening()
+    game = start("")
+    expect_puzzle(screen(game), 2, one_step, total: 2)
+    expect_puzzle(press(game, "u"), 2, one_step, total: 2)
+    expect_puzzle(press(game, "p"), 1, solution, total: 2)
+    expect stars(screen(game)) == "★★"
+  })
+}
+
+test "the best table is kept apart from the marks" with scenarios {
+  at_home(() => {
+    first = start("--seed 1")
+    expect_puzzle(press(first, "b"), 1, Movement.blank(), total: 0)
+    expect press(first, " jl j r").record_rows() == ["▸ 1 First steps ★☆ 3 2"]
+    expect press(first, "rkxr").record_rows() == ["▸ 1 First steps ★★ 2 2"]
+    _ = press(first, "rkh c")
+    _ = quit(first)
+
+    game = start("")
+    expect_puzzle(screen(game), 1, Movement.blank(), total: 2)
+    expect_puzzle(press(game, "b"), 1, solution, total: 2)
+    expect_puzzle(press(game, "u"), 1, Movement.blank(), total: 2)
+  })
+}
+
+test "each course keeps its own place and total" with scenarios {
+  at_home(() => {
+    play_first_evening()
+    second = start("--seed 2")
+    expect_puzzle(screen(second), 1, Movement.blank(), total: 0)
+    _ = quit(second)
+    expect quit(start("--puzzle 3")).ends_with("--seed 2 --puzzle 3")
+
+    fresh = start("--new")
+    expect_puzzle(screen(fresh), 1, Movement.blank(), total: 0)
+    expect press(fresh, "r").words_at(30, 0, 30) is not "Seed 1" | "Seed 2"
+    _ = quit(fresh)
+    expect_puzzle(screen(start("--seed 1")), 2, one_step, total: 2)
+  })
+}
+
+test "--no-save and --save leave the usual file alone" with scenarios {
+  at_home(() => {
+    play_first_evening()
+    before = read_file_bytes(home_file)
+    for option in ["--no-save", "--save other"] {
+      game = start("{option} --seed 1")
+      expect_puzzle(screen(game), 1, Movement.blank(), total: 0)
+      _ = press(game, "t")
+      expect quit(game).ends_with("run with {option} --seed 1 --puzzle 1")
+      expect read_file_bytes(home_file) == before
+    }
+
+    expect read_file_bytes("other") is not none
+  })
+}
+
+test "the parting line's options carry on, whatever the file is called" with scenarios {
+  at_home(() => {
+    game = start("{each("--save 'Ann B'", "--save=-x")} --seed -7")
+    _ = press(game, "n ")
+    (_, options) = quit(game).cut_text("run with ")
+    expect_puzzle(screen(start(options else panic("there are none"))), 2, one_step, total: 0)
+  })
+}
+
+test "options that contradict each other are a usage error" with scenarios {
+  at_home(() => {
+    expect run_command(each("--new --seed 1", "--save other --no-save")).exit_code == 2
+    expect read_file_bytes(home_file) is none
+  })
+}
+
+test "with no home folder, one of two options is needed" with scenarios {
+  settings: [Str] = [each("OTHER=1", "HOME=", "HOME=/nowhere")]
+  scenarios.run(main.main, autostart: false, settings: settings, () => {
+    expect_refusal("", "--save FILE or --no-save")
+    _ = quit(start(each("--no-save", "--save game")))
+  })
+}
+
+test "a file that isn't a whole saved game is named, and left alone" with scenarios {
+  at_home(() => {
+    play_first_evening()
+    whole = read_file_bytes(home_file) else panic("nothing was saved")
+    for contents in [copy "hello".bytes, [], copy whole[..whole.size / 2]] {
+      write_file("odd", contents)
+      expect_refusal("--save odd", "\"odd\" is damaged, or isn't a saved game")
+      expect read_file_bytes("odd") == contents
+    }
+
+    expect_refusal("--save dir", "can't read \"dir\"")
+  })
+}
+
+test "a file is in use until its game is killed, but no other file is" with scenarios {
+  at_home(() => {
+    play_first_evening()
+    first = start("")
+    expect_refusal("", "is in use")
+    expect_refusal("--save {home_file}", "is in use")
+    _ = quit(start("--save /home/ann/other"))
+    _ = quit(start("--no-save"))
+    first.signal(:kill)
+    expect_puzzle(screen(start("")), 2, one_step, total: 2)
+  })
+}
