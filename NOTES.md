@@ -33,7 +33,7 @@ None.
 - What's saved is the course last played, each course's last open puzzle, and each puzzle's marks, stars, best table and whether a hint was taken. A course counts as played once it's on the screen.
 - On leaving, the program prints the course's total and the options that open the same puzzle from the same file.
 - A second game on a file that's in use says so and exits 1. A killed game doesn't block the next.
-- If a save fails, the top line says "Not saved", and it's tried again at each change, every second and on leaving. Leaving while unsaved says so and exits 1, even by Ctrl-C or a signal.
+- If a save fails, the top line says "Not saved", and it's tried again after each key, every second and on leaving. Leaving while unsaved says so and exits 1, even by Ctrl-C or a signal.
 - A `--save` file whose folder is missing, or that may be read but not written, is a save that fails. The folder isn't made. A home folder that doesn't exist counts as none.
 - If the file is removed during play, the next save makes it again. If something else has taken its place, that's left alone and the save fails.
 - A square next to the king shows the threats that the king would meet there, so the square behind it on a slide's line is shown as attacked.

@@ -21,6 +21,8 @@ It needs a UTF-8 terminal of at least 80×24.
 
 A course is a seed, which always gives the same puzzles. Each puzzle's marks, stars and best table, and whether you took a hint, are kept in `.missing-piece` in your home folder. Undo history isn't kept. One game at a time can use a file.
 
+The game saves as you play. If it can't, the top line says "Not saved" until it can again.
+
 | Option | What it does |
 |-|-|
 | `--seed N` | Open that course, at the puzzle where you left it |

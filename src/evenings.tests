@@ -2,13 +2,16 @@
 import extra/tui
 import server/scenarios {
   HostProcess, becomes_true, read_file, read_file_bytes, run_command, start_command, wait,
-  write_file,
+  set_disk_fault, power_loss, write_file,
 }
+import ./course { Course, Work }
 import ./main
 import ./movement { Movement }
+import ./progress { Progress }
 import ./screen { Screen }
 
 const home_file = "/home/ann/.missing-piece"
+const leave_full_screen = "\x1b[?1049l"
 
 // From where the cursor starts, these mark steps forward and back-right, and then go back there.
 // That solves the first puzzle of seed 1 at par.
@@ -21,9 +24,12 @@ fn at_home(story: fn()) {
   scenarios.run(main.main, autostart: false, settings: ["HOME=/home/ann"], files: files, story)
 }
 
+// The last page that the game drew, even if it has ended.
 fn screen(game: HostProcess) -> Screen {
   var pane = tui.Pane.new(80, 24, 0)
-  _ = pane.push(game.terminal_output().bytes)
+  output = game.terminal_output()
+  (drawn, _) = output.cut_text(leave_full_screen)
+  _ = pane.push(drawn.bytes)
   Screen.new(pane.frame(0))
 }
 
@@ -174,5 +180,141 @@ test "a file is in use until its game is killed, but no other file is" with scen
     _ = quit(start("--no-save"))
     first.signal(:kill)
     expect_puzzle(screen(start("")), 2, one_step, total: 2)
+  })
+}
+
+test "of two games that start at once with no file, one plays" with scenarios {
+  at_home(() => {
+    games = simulate(only: [], () => {
+      started = ["--seed 1", "--seed 2"].map(options => start_command(options, has_terminal: true))
+      wait(3s)  // The other one waits a second for its turn to make the file.
+      started
+    })
+
+    expect games.count(game => game.exit_code() is none) == 1
+    expect games.count(
+      game => game.exit_code() == 1 and game.terminal_output().contains("is in use")
+    ) == 1
+  })
+}
+
+test "a hint that was undone still counts, however the game is stopped" with scenarios {
+  at_home(() => {
+    first = start("--seed 1")
+    expect press(first, "t").guess() == one_step
+    first.type_text("u")
+    expect becomes_true(1s, () => screen(first).guess() == Movement.blank())
+    if each(true, false) { power_loss() } else { first.signal(each(:kill, :hup, :term)) }
+    wait(1s)
+
+    game = start("")
+    expect stars(press(game, two_steps)) == "★☆"
+    expect press(game, "r").record_rows() == ["▸ 1 First steps ★☆ 2 2 hint"]
+  })
+}
+
+test "whatever fails, what was shown as saved is there the next time" with scenarios {
+  set_time_limit(120s)
+  at_home(() => {
+    var progress = Progress.new(), other = Course.new()
+    other.keep(1, Work { guess: one_step, best: solution, stars: 2 })
+    progress.keep(1, other)
+    write_file(home_file, progress.encode())
+
+    first = start("--seed 2")
+    simulate(() => {
+      for key in "tt".chars { _ = press(first, "{key}") }
+    })
+
+    last_seen = screen(first)
+    if first.exit_code() is none { first.signal(:kill) }
+
+    game = start("--seed 2")
+    if not says_not_saved(last_seen) {
+      expect screen(game).guess().mark_count() >= last_seen.guess().mark_count()
+      if stars(last_seen) == "★☆" { expect stars(screen(game)) == "★☆" }
+      if last_seen.guess() != Movement.blank() {
+        expect press(game, "r").record_rows()[0].ends_with("hint")
+      }
+    }
+
+    saved = read_file_bytes(home_file) else panic("the file has gone")
+    expect Progress.decode(saved)?.course_of(1) == other
+  })
+}
+
+fn says_not_saved(shown: Screen) -> Bool { shown.words_at(0, 0, 80).contains("Not saved") }
+
+// Earns two stars that can't be saved.
+fn play_until_saving_fails() -> HostProcess {
+  game = start("--save dir/game --seed 1")
+  expect not says_not_saved(press(game, " "))
+  set_disk_fault(each(:full, :error))
+  shown = press(game, "jjl ")
+  expect stars(shown) == "★★" and says_not_saved(shown)
+  game
+}
+
+test "play goes on while saving fails, and the next save that works keeps it all" with scenarios {
+  at_home(() => {
+    game = play_until_saving_fails()
+    set_disk_fault(:ok)
+    expect not says_not_saved(press(game, "n"))
+    _ = quit(game)
+    expect_puzzle(screen(start("--save dir/game")), 2, Movement.blank(), total: 2)
+  })
+}
+
+test "a save that failed is tried again without a key" with scenarios {
+  at_home(() => {
+    game = play_until_saving_fails()
+    set_disk_fault(:ok)
+    expect becomes_true(2s, () => not says_not_saved(screen(game)))
+    game.signal(:kill)
+    expect_puzzle(screen(start("--save dir/game")), 1, solution, total: 2)
+  })
+}
+
+test "leaving while unsaved says so, and exits with 1" with scenarios {
+  at_home(() => {
+    game = play_until_saving_fails()
+    if each(true, false) { game.type_text(each("q", "\x03")) } else { game.signal(:term) }
+    expect game.wait_for_exit(2s) == 1
+      and game.terminal_output().contains("missing-piece: Not saved")
+    set_disk_fault(:ok)
+  })
+}
+
+test "leaving is a success if saving broke only after the last change" with scenarios {
+  at_home(() => {
+    game = start("--seed 1")
+    _ = press(game, "t")
+    set_disk_fault(:error, optional: true)
+    expect not says_not_saved(press(game, "hjr"))
+    _ = quit(game)
+  })
+}
+
+test "a file in a missing folder is played without saving" with scenarios {
+  at_home(() => {
+    expect says_not_saved(screen(start("--save nowhere/game --seed 1")))
+  })
+}
+
+test "on a slow disk, the screen keeps up with a held key" with scenarios {
+  at_home(() => {
+    game = start("--seed 1")
+    set_disk_fault(:slow(100ms))
+    var seen = List<Movement>()
+    for _ in 0..100 {
+      game.type_text(" ")
+      wait(30ms)
+      seen.push_unique(screen(game).guess())
+    }
+
+    game.type_text("r")
+    expect seen.size > 1
+      and becomes_true(500ms, () => screen(game).words_at(0, 0, 30) == "Your record")
+    expect press(game, "r").guess() == one_step
   })
 }

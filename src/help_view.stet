@@ -4,6 +4,7 @@ import ./movement { Movement }
 import ./movement_view
 import ./palette
 import ./piece { Kind }
+import ./score_view
 
 const rules_text = """
   Mark how ? moves until each board comes out as labeled. ▽ is to move.
@@ -24,8 +25,9 @@ const options_text = "Options: --seed N  --puzzle N  --new  --save FILE  --no-sa
 
 const tables_per_row = 4
 
-pub fn draw(edit page: Frame) {
+pub fn draw(edit page: Frame, is_saved: Bool) {
   page.put(1, 0, "How to play", palette.heading)
+  if not is_saved { score_view.draw_not_saved(edit page, 30) }
   page.put(60, 0, "Press ? to go back", palette.muted)
   for row, line in rules_text.lines() { page.put(1, 1 + row, line, palette.plain) }
 

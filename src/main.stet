@@ -6,15 +6,18 @@ import io
 import screen_io { ScreenIo }
 import settings
 import shlex
+import tasks
 import terminal
 import unix { SignalKind }
 import extra/term_ui as ui
+import server/mailbox
 import ./app { App }
 import ./course { Course }
 import ./lesson { PuzzleNumber }
 import ./progress { Progress }
 import ./save_file { NotASavedGame, SaveFile, is_in_use }
 import ./view
+import ./window { Window }
 
 // Invent the Missing Piece: a shogi puzzle. With no options, it carries on where you left off.
 // In the game, ? shows the keys, such as b for your best table and r for your record.
@@ -50,12 +53,30 @@ const fresh_seeds = 1_000_000
 // How long the program has to finish after a signal such as SIGTERM.
 const time_to_stop = 5s
 
+// The view runs in a task of its own, so it sends each course to the task that has the file. The
+// reply says whether it was saved.
+shared port Saves = mailbox.Mailbox<Course, Bool>
+
 // Takes over the terminal, runs the view until it ends, and then puts the terminal back.
-fn run_on_screen(edit app: App) -> (ui.Ending, SignalKind?) {
-  terminal.full_screen(time_to_stop, screen => with ScreenIo = screen.io() {
-    ui.run(edit app, (edit draft, edit provider) => with ui.View = edit provider {
-      view.show(edit draft)
-    })
+fn run_on_screen(edit window: Window, edit file: SaveFile?) -> (ui.Ending, SignalKind?) {
+  seed = window.app.seed
+  terminal.full_screen(time_to_stop, screen => with ScreenIo = screen.io(), Saves = mailbox.new() {
+    // If there was no file to lock, this settles which of two games gets it.
+    failure = save(edit file, seed, window.app.course())
+    if failure is some(cause) and is_in_use(cause) { fail Refusal.in_use(cause.path) }
+    window = Window.new(window.app, is_saved: failure is none)
+
+    tasks.cancel_when_with(
+      edit file,
+      () => run_view(edit window),
+      lent => mailbox.serve(Saves, course => save(edit lent, seed, course) is none),
+    )
+  })
+}
+
+fn run_view(edit window: Window) -> ui.Ending {
+  ui.run(edit window, (edit draft, edit provider) => with ui.View = edit provider {
+    view.show(edit draft, course => mailbox.call(Saves, course) catch _ { false })
   })
 }
 
@@ -112,12 +133,16 @@ fn parting_line(options: Options, app: App) -> Text {
 fn main() -> u8 {
   options = cli.read<Options>("missing-piece") catch e { return cli.report(e) }
   var file = open_save_file(options) catch e { return io.report(1, "missing-piece: {e}") }
-  var app = open_course(options, file?.progress else Progress.new())
-  (ending, signal) = run_on_screen(edit app) catch e {
-    return io.report(1, "missing-piece: can't use the terminal: {e}")
+  var window = Window.new(open_course(options, file?.progress else Progress.new()), is_saved: false)
+  (ending, signal) = run_on_screen(edit window, edit file) catch e {
+    return match e {
+      Refusal(refusal) => io.report(1, "missing-piece: {refusal}")
+      else => io.report(1, "missing-piece: can't use the terminal: {e}")
+    }
   }
 
-  failure = save(edit file, app.seed, app.course())
+  app = window.app
+  failure = if window.needs_saving() { save(edit file, app.seed, app.course()) } else { none }
   Console.print(parting_line(options, app))
   if failure is some(cause) { return io.report(1, "missing-piece: Not saved: {cause}") }
 

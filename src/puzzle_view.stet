@@ -12,11 +12,12 @@ import ./teacher
 const boards_per_row = 3
 const key_summary = "arrows move  space mark  u undo  t hint  tab board  n/p puzzle  ? help  q quit"
 
-pub fn draw(edit page: Frame, app: App) {
+pub fn draw(edit page: Frame, app: App, is_saved: Bool) {
   puzzle = app.attempt.puzzle
   guess = app.attempt.guess
   place = "Puzzle {app.number}: {puzzle.lesson.title}"
-  score_view.draw_top_line(edit page, "Invent the Missing Piece", place, app.course().total_stars())
+  total = app.course().total_stars()
+  score_view.draw_top_line(edit page, "Invent the Missing Piece", place, total, is_saved)
 
   page.put(1, 2, "HOW ? MOVES", palette.heading)
   page.put(5, 3, "forward", palette.muted)

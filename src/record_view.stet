@@ -8,9 +8,15 @@ import ./score_view
 
 const key_summary = "up/down, k/j move  enter open the puzzle  r, esc go back  q quit"
 
-pub fn draw(edit page: Frame, app: App, record: Record) {
+pub fn draw(edit page: Frame, app: App, record: Record, is_saved: Bool) {
   course = app.course()
-  score_view.draw_top_line(edit page, "Your record", "Seed {app.seed}", course.total_stars())
+  score_view.draw_top_line(
+    edit page,
+    "Your record",
+    "Seed {app.seed}",
+    course.total_stars(),
+    is_saved,
+  )
 
   // The other columns make room for the longest number, which is the last.
   left = 5 + max("{record.numbers[record.numbers.size - 1]}".size, "Puzzle".size)

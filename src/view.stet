@@ -2,11 +2,13 @@
 import extra/term_ui as ui
 import extra/tui { Frame, Key }
 import ./app { App }
+import ./course { Course }
 import ./help_view
 import ./palette
 import ./puzzle_view
 import ./record { Record }
 import ./record_view
+import ./window { Window }
 
 const page_columns = 80
 const page_rows = 24
@@ -21,14 +23,21 @@ fn page_in_sight(app: App, columns: Int, rows: Int) -> Page {
 }
 
 // This runs again after every key, so the state changes only inside the handlers.
-pub fn show(edit app: App) {
-  // The timer comes after the keys that are waiting, so the puzzles that they skip are never set.
-  if app.is_turning() and ui.every("turn", 1ms) { app.open_wanted_puzzle() }
+pub fn show(edit window: Window, save: fn(Course) -> Bool) {
+  // The timer comes after the keys that are waiting, so they're saved together, and the puzzles
+  // that they skip are never set.
+  if window.is_behind and ui.every("catch up", 1ms) { window.catch_up(save) }
+  if not window.is_saved and ui.every("save again", 1s) { window.catch_up(save) }
 
   ui.with_size((columns, rows) => {
-    page = page_in_sight(app, columns, rows)
-    ui.intercept_keys(event => event is :key(key, :plain) and press(edit app, page, key))
-    ui.canvas((edit frame) => draw(edit frame, page_in_sight(app, columns, rows), app))
+    ui.intercept_keys(event => {
+      :key(key, :plain) = event else return false
+      is_taken = press(edit window.app, page_in_sight(window.app, columns, rows), key)
+      if is_taken { window.is_behind = true }
+      is_taken
+    })
+
+    ui.canvas((edit frame) => draw(edit frame, window.shown.value, window.is_saved))
   })
 }
 
@@ -87,18 +96,19 @@ fn press_on_record(edit app: App, key: Key) -> Bool {
   true
 }
 
-fn draw(edit frame: Frame, page: Page, app: App) {
-  match page {
+fn draw(edit frame: Frame, app: App, is_saved: Bool) {
+  match page_in_sight(app, frame.columns, frame.rows) {
     :size_notice => {
       frame.put(0, 0, "Make the terminal {page_columns}×{page_rows},", palette.plain)
       frame.put(0, 1, "or press q to quit.", palette.plain)
     }
-    :help => draw_centered(edit frame, (edit sheet) => help_view.draw(edit sheet))
+    :help => draw_centered(edit frame, (edit sheet) => help_view.draw(edit sheet, is_saved))
     :record => {
       record = app.record else panic("the record is in sight")
-      draw_centered(edit frame, (edit sheet) => record_view.draw(edit sheet, app, record))
+      draw_centered(edit frame, (edit sheet) => record_view.draw(edit sheet, app, record, is_saved))
     }
-    :puzzle => draw_centered(edit frame, (edit sheet) => puzzle_view.draw(edit sheet, app))
+    :puzzle =>
+      draw_centered(edit frame, (edit sheet) => puzzle_view.draw(edit sheet, app, is_saved))
   }
 }
 

@@ -9,40 +9,47 @@ import ./playing { model_accepts, wasteful_answer }
 import ./puzzle { Puzzle }
 import ./screen { Screen, modeled_board }
 
-fn app_at(seed: Int, number: Int) -> App {
+fn window_at(seed: Int, number: Int) -> Window {
   var course = Course.new()
   course.open_number = number
-  App.new(seed, course)
+  Window.new(App.new(seed, course), is_saved: true)
+}
+
+fn render(edit session: ui.Session, edit window: Window, can_save: Bool = true) -> Frame {
+  session.render((edit provider) => with ui.View = edit provider {
+    show(edit window, _ => can_save)
+  })
 }
 
 // Types the keys all at once, and returns what's drawn a moment later.
-fn frame_after(edit session: ui.Session, edit app: App, keys: Str) -> Frame {
+fn frame_after(edit session: ui.Session, edit window: Window, keys: Str) -> Frame {
   session.send_keys(keys)
-  _ = session.render((edit provider) => with ui.View = edit provider { show(edit app) })
+  _ = render(edit session, edit window)
   session.advance(1ms)
-  session.render((edit provider) => with ui.View = edit provider { show(edit app) })
+  render(edit session, edit window)
 }
 
 // Returns the text on the screen after these keys are typed.
 fn screen_after(keys: Str, number: Int = 1, size: (Int, Int) = (80, 24)) -> Text {
-  var app = app_at(1, number), session = ui.Session.new(size)
-  frame_after(edit session, edit app, keys).text()
+  var window = window_at(1, number), session = ui.Session.new(size)
+  frame_after(edit session, edit window, keys).text()
 }
 
 // A game that goes on from one look at the screen to the next.
-type Game { app: App, session: ui.Session }
+type Game { window: Window, session: ui.Session }
 
 fn Game.new(seed: Int, number: Int) -> Game {
-  Game { app: app_at(seed, number), session: ui.Session.new((80, 24)) }
+  Game { window: window_at(seed, number), session: ui.Session.new((80, 24)) }
 }
 
 fn Game.press(edit self, keys: Str) -> Screen {
-  Screen.new(frame_after(edit @session, edit @app, keys))
+  Screen.new(frame_after(edit @session, edit @window, keys))
 }
 
 // Starts again from what would be saved.
 fn Game.restart(edit self) -> Screen {
-  self = Game { app: App.new(@app.seed, @app.course()), session: ui.Session.new((80, 24)) }
+  app = App.new(@window.app.seed, @window.app.course())
+  self = Game { window: Window.new(app, is_saved: true), session: ui.Session.new((80, 24)) }
   @press("")
 }
 
@@ -109,11 +116,11 @@ test "n and p turn the page, and keep the marks on each" {
 }
 
 test "an n that comes just as the last one's puzzle opens isn't left waiting" {
-  var app = app_at(1, 1), session = ui.Session.new((80, 24))
+  var window = window_at(1, 1), session = ui.Session.new((80, 24))
   session.send_keys("n")
-  _ = session.render((edit provider) => with ui.View = edit provider { show(edit app) })
+  _ = render(edit session, edit window)
   session.advance(1ms)
-  expect frame_after(edit session, edit app, "n").text().contains("Puzzle 3")
+  expect frame_after(edit session, edit window, "n").text().contains("Puzzle 3")
 }
 
 test "there's no page before the first or after the last" {
@@ -252,10 +259,11 @@ test "? shows the help, and the key that closes it edits nothing" {
 test "after any keys, the ticks on the screen are the plain model's" (presses: List<u8>) {
   set_time_limit(120s)
   keys = "hjklhjkl     xcut\t16np?"
-  var app = app_at(1, 2), session = ui.Session.new((80, 24))
+  var window = window_at(1, 2), session = ui.Session.new((80, 24))
   for choice in presses.first_items(40) {
     at = choice % keys.size
-    frame = frame_after(edit session, edit app, keys[at..at + 1])
+    frame = frame_after(edit session, edit window, keys[at..at + 1])
+    app = window.app
     if app.is_help_open { continue }
 
     examples = app.attempt.puzzle.examples
@@ -417,7 +425,11 @@ test "a long record scrolls as needed, and stops at its ends" {
   var course = Course.new()
   for number in reverse 1..1001 { course.keep(number, Work { has_had_hint: true }) }
   course.open_number = 500
-  var game = Game { app: App.new(1, course), session: ui.Session.new((80, 24)) }
+  var game = Game {
+    window: Window.new(App.new(1, course), is_saved: true),
+    session: ui.Session.new((80, 24)),
+  }
+
   for (keys, first, selected) in [
     ("r", 482, 500),
     ("{"k".repeat(18)}", 482, 482),
@@ -489,4 +501,34 @@ test "a larger terminal shows the same page, in the middle" {
 test "the help gives the keys for the best table and the record, and the options" {
   expect screen_after("?")
     .contains(each("b  best table", "r  record", "--new  --save FILE  --no-save"))
+}
+
+test "an edit isn't drawn until it has been saved, and keys that come together share a save" {
+  var window = window_at(1, 1), session = ui.Session.new((80, 24)), saves = List<Course>()
+  before = render(edit session, edit window).text()
+  session.send_keys("tt")
+  expect render(edit session, edit window).text() == before
+
+  session.advance(1ms)
+  after = session.render((edit provider) => with ui.View = edit provider {
+    show(edit window, course => {
+      saves.push(course)
+      true
+    })
+  })
+
+  expect after.text().contains("★☆") and saves.size == 1
+  expect saves[0].work_on(1) is Work { stars: 1, has_had_hint: true, .. }
+}
+
+test "after a save fails, the top line of every page says so, beside the place and the total" {
+  number = each(1, 999_999_999_999, Int.max_value())
+  (keys, place) = each(("t", "Puzzle {number}: "), ("tr", "Seed 1"), ("t?", "How to play"))
+  var window = window_at(1, number), session = ui.Session.new((80, 24))
+  session.send_keys(keys)
+  _ = render(edit session, edit window)
+  session.advance(1ms)
+  top_line = Screen.new(render(edit session, edit window, can_save: false)).words_at(0, 0, 80)
+  expect top_line.contains("Not saved ") and top_line.contains(place)
+  expect top_line.ends_with(if keys == "t?" { "go back" } else { " ★ 0" })
 }
