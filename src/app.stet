@@ -40,6 +40,11 @@ fn resume(seed: Int, course: Course, number: PuzzleNumber) -> Attempt {
 
 // All that a later run needs to carry on from here.
 pub fn App.course(self) -> Course {
+  claim result.work_on(@number) == @attempt.work() and result.open_number == @wanted_number
+  claim every other: PuzzleNumber {
+    other == @number or result.work_on(other) == @earlier.work_on(other)
+  }
+
   var course = copy @earlier
   course.keep(@number, @attempt.work())
   course.open_number = @wanted_number
@@ -73,6 +78,12 @@ pub fn App.turn_to(edit self, number: PuzzleNumber) {
 pub fn App.is_turning(self) -> Bool { @wanted_number != @number }
 
 pub fn App.open_wanted_puzzle(edit self) {
+  // The work on the puzzle that's left is kept, as is that on every puzzle but the new one.
+  claim @number == old @wanted_number
+  claim every other: PuzzleNumber {
+    other == @number or @course().work_on(other) == (old self).course().work_on(other)
+  }
+
   if not @is_turning() { return }
   @earlier = @course()
   @set_aside[@number] = @attempt

@@ -23,6 +23,10 @@ pub type Attempt {
   // There's a best table exactly when there's a star, and it solves the puzzle.
   claim (@best is none) == (@stars == 0)
   claim if @best is some(kept) { fits(@puzzle.examples, kept) }
+  // The stars are the best table's, though a hint may have come after it.
+  claim if @best is some(kept) {
+    stars_earned(@puzzle, kept, @has_had_hint) <= @stars <= stars_earned(@puzzle, kept, false)
+  }
   // No table that the player has reached is better.
   claim not beats(@puzzle, @guess, @best)
   claim every earlier in @history { not beats(@puzzle, earlier, @best) }
@@ -56,6 +60,9 @@ pub fn Attempt.new(take puzzle: Puzzle) -> Attempt {
 }
 
 pub fn Attempt.work(self) -> Work {
+  claim result.guess == @guess and result.best == @best
+  claim result.stars == @stars and result.has_had_hint == @has_had_hint
+
   Work { guess: @guess, best: @best, stars: @stars, has_had_hint: @has_had_hint }
 }
 
@@ -71,6 +78,11 @@ pub fn Attempt.resume(take puzzle: Puzzle, work: Work) -> Attempt {
   attempt.change_to(work.guess)
   attempt.history.clear()
   attempt
+}
+
+// Starting again adds no star and removes none, and forgets no hint, mark or best table.
+pub proof fn resuming_changes_nothing(attempt: Attempt) {
+  claim Attempt.resume(attempt.puzzle, attempt.work()).work() == attempt.work()
 }
 
 pub fn Attempt.is_solved(self) -> Bool {

@@ -26,6 +26,7 @@ pub fn Course.new() -> Course { Course {} }
 
 pub fn Course.work_on(self, number: PuzzleNumber) -> Work { @played.get(number) else Work {} }
 
+// Work that's blank isn't kept, and so gets no row on the record.
 pub fn Course.keep(edit self, number: PuzzleNumber, work: Work) {
   claim @work_on(number) == work and @open_number == old @open_number
   claim every other: PuzzleNumber {

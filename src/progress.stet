@@ -54,3 +54,5 @@ pub fn Progress.decode(saved: [u8]) -> Progress? {
   if rest.le32(body.size) != crc.crc32(0, body) { return none }
   bytes.try_decode<Progress>(body)
 }
+
+pub proof fn reads_back(progress: Progress) { claim Progress.decode(progress.encode()) == progress }
