@@ -50,6 +50,9 @@ pub fn Puzzle.par(self) -> Size { @answer.mark_count() }
 pub fn Puzzle.generate(seed: Int, number: PuzzleNumber) -> Puzzle {
   claim result.lesson == lesson_for(number) and result.examples.size == result.lesson.board_count
 
+  // The record gives a puzzle's par without setting it.
+  claim result.par() == result.lesson.par
+
   // It has what the course announces by this number. These figures come from README.md.
   claim if number < 3 { not result.answer.marks.has(:slide) }
   claim if 3 <= number < 5 { result.answer.marks.has(:slide) }
@@ -75,6 +78,7 @@ pub fn Puzzle.generate(seed: Int, number: PuzzleNumber) -> Puzzle {
 
 // Like a real piece, the table tends to be the same on the left and the right.
 fn invent_movement(edit rng: Rng, lesson: Lesson) -> Movement {
+  claim result.mark_count() == lesson.par
   claim every cell in 0..cell_count {
     result.marks[cell] is :blank or lesson.marks().has(result.marks[cell])
   }
@@ -82,6 +86,7 @@ fn invent_movement(edit rng: Rng, lesson: Lesson) -> Movement {
   kinds = lesson.marks()
   var secret = Movement.blank(), mark = kinds[kinds.size - 1]
   while secret.mark_count() < lesson.par {
+    invariant secret.mark_count() <= lesson.par
     invariant kinds.has(mark) and every each in 0..cell_count {
       secret.marks[each] is :blank or kinds.has(secret.marks[each])
     }

@@ -1,3 +1,4 @@
+import crc
 import ./model
 import ./piece
 import ./playing { model_accepts }
@@ -91,4 +92,22 @@ test "any seed gives a puzzle" (seed: Int, number: CourseNumber) {
   expect model_accepts(puzzle, puzzle.answer) and puzzle.par() == puzzle.lesson.par
   expect_legal_boards(puzzle)
   expect_course(puzzle, number)
+}
+
+// Saved work names its puzzle only by seed and number, so a seed's puzzles must never change.
+test "seeds give the puzzles that they always have" {
+  set_time_limit(120s)
+  var checksum: u32 = 0
+  for number in [1, 2, 3, 5, 8, 12] {
+    puzzle = Puzzle.generate(1, number)
+    checksum = crc.crc32(checksum, "{puzzle.answer.marks}")
+    for example in puzzle.examples {
+      checksum = crc.crc32(checksum, example.label.name)
+      for standing in example.board.squares {
+        checksum = crc.crc32(checksum, standing.map(each => "{each.side} {each.kind}") else ".")
+      }
+    }
+  }
+
+  expect checksum == 4_236_257_732
 }

@@ -17,6 +17,10 @@ pub type Record {
 
 pub fn Record.new(course: Course) -> Record {
   claim result.selected_number() == course.open_number
+  claim result.numbers.is_sorted()
+  claim every number: PuzzleNumber {
+    result.numbers.has(number) == (number == course.open_number or course.played.has(number))
+  }
 
   var numbers = course.played.keys()
   numbers.push_unique(course.open_number)
