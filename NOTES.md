@@ -35,6 +35,7 @@ None.
 - A second game on a file that's in use says so and exits 1. A killed game doesn't block the next.
 - If a save fails, the top line says "Not saved", and it's tried again after each key, every second and on leaving. Leaving while unsaved says so and exits 1, even by Ctrl-C or a signal.
 - A `--save` file whose folder is missing, or that may be read but not written, is a save that fails. The folder isn't made. A home folder that doesn't exist counts as none.
+- A puzzle's saved stars are worked out again from its tables when it's opened. That changes nothing unless the file was forged.
 - If the file is removed during play, the next save makes it again. If something else has taken its place, that's left alone and the save fails.
 - A square next to the king shows the threats that the king would meet there, so the square behind it on a slide's line is shown as attacked.
 - A lesson's new kind of mark is always in the teacher's table, though another table may solve the puzzle without it. Its extra `?` pieces are on at least one board, and not always the same one.

@@ -55,7 +55,7 @@ Which sign a square gets, for a given board and table:
 - A square that the king could step to is never left without a sign, and the king's own square shows a threat exactly when it's in check.
 
 Every puzzle that's set:
-- It's solved by the table that it was made from, by no table with fewer marks than par, and never by the empty table. It has all three labels.
+- It's solved by the table that it was made from, by no table with fewer marks than par, and never by the empty table. It has all three labels, and its lesson's par.
 - No board has more of a known piece than a shogi set, two pawns of a side on one file, a pawn or a lance on its last rank, or a knight on its last two. No known piece gives check.
 - The teacher's table has only steps in puzzles 1 and 2, a slide and no jump in 3 and 4, and a jump from 5 on. From 8 on some board has two attacking `?`, and from 12 on some board has one on the king's side.
 
@@ -65,15 +65,26 @@ Working on one puzzle:
 - A table counts as a solution exactly when it gives every board its label.
 - The stars are the most that any of the player's tables has earned: one for a solution, and two for one at par before any hint. No edit, undo or hint takes a star away.
 - A hint makes one differing cell the same as the teacher's, and changes no other. It's refused exactly when the puzzle is solved at par.
+- There's a best table exactly when there's a star, and it solves the puzzle. Only a solution with fewer marks replaces it, and any such solution does.
+
+Keeping progress:
+- A puzzle that's resumed from what was kept of it has the same marks, stars, best table and hint.
+- Keeping one puzzle's work changes no other puzzle's, and keeping one course changes no other course.
+- Progress that's turned into bytes reads back the same.
+- A record's list has just the puzzles with kept work and the open one, in number order. It starts with the open one selected, and the selection is always among the rows in sight.
 
 ## What's only tested
-The proofs stop short of the screen and the keyboard.
+The proofs stop short of the screen, the keyboard and the disk.
 - All drawing, including that it follows each edit. The tests read the page back from its characters. They compare the positions with the puzzle's, and the signs, verdicts and explanation with what a separate, plain model of shogi makes of the table that's drawn beside them.
 - What each key does, undo, which cell a hint picks, and that a puzzle keeps its marks and stars while another is open. Long games are compared with a plain model after every key, also with keys typed ahead and a terminal that shrinks and grows.
 - That the known pieces' tables are those of shogi. The proofs take them as given.
-- That a lesson has the par that it should, no crowded boards, and no extra `?` before its time.
+- That a lesson has no crowded boards, and no extra `?` before its time.
+- That a seed gives the same puzzles as it always has, and that saved work goes back to the puzzle that it came from.
+- The totals, what a row of the record says, and that a puzzle with no mark, star or hint has no row.
+- That a change is saved before it's shown, that a damaged file is refused, that one game at a time uses a file, and what happens when saving fails. The tests run the whole program on a simulated disk, with kills, power cuts and failures.
+- That a course of 1,000 puzzles starts and shows its record in under two seconds.
 - That generating a puzzle finishes. It retries until one is good, which typically takes a tenth or two of a second, and now and then a whole one.
 - That the game keeps up with a key that's held down.
-- The options, and that the terminal is put back on leaving.
+- The options, the parting line, and that the terminal is put back on leaving.
 
 Indexes, arithmetic and each `require` are checked at run time wherever the compiler hasn't ruled out a fault.
