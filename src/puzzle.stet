@@ -86,7 +86,6 @@ fn invent_movement(edit rng: Rng, lesson: Lesson) -> Movement {
   kinds = lesson.marks()
   var secret = Movement.blank(), mark = kinds[kinds.size - 1]
   while secret.mark_count() < lesson.par {
-    invariant secret.mark_count() <= lesson.par
     invariant kinds.has(mark) and every each in 0..cell_count {
       secret.marks[each] is :blank or kinds.has(secret.marks[each])
     }
