@@ -1,4 +1,5 @@
 // These tests run the real main again and again, on a simulated machine with terminals and a disk.
+import sim
 import extra/tui
 import server/scenarios {
   HostProcess, becomes_true, read_file, read_file_bytes, run_command, start_command, wait,
@@ -185,6 +186,7 @@ test "a file is in use until its game is killed, but no other file is" with scen
 
 test "of two games that start at once with no file, one plays" with scenarios {
   at_home(() => {
+    sim.set_max_delay(100ms)  // Or one of them might not have started when the test looks.
     games = simulate(only: [], () => {
       started = ["--seed 1", "--seed 2"].map(options => start_command(options, has_terminal: true))
       wait(3s)  // The other one waits a second for its turn to make the file.
