@@ -1,7 +1,7 @@
 # Notes
 
 ## Open questions about the spec
-None.
+- A player with one star and no hint presses `a`, and now has a table at par. Can they still earn the second star, and does the record say "hint"? The ticket says only that looking changes no stars. For now the look gives up the second star, as a hint does, since otherwise erasing a mark and putting it back would earn it. The record doesn't say "hint", since none was taken.
 
 ## Rules that must always hold
 1. Every puzzle can be solved: the table that it was made from gives each board its label.
@@ -16,6 +16,8 @@ None.
 10. While saving works, a star or a hint is saved before it's shown, so a closed window or a killed game loses neither.
 11. A file that can't be read, is empty or cut short, or isn't this game's is never changed. Nor is one that another game is using.
 12. A seed always gives the same puzzles. Saved work names its puzzle only by seed and number.
+13. `a` shows nothing of the teacher's table until the puzzle has a star.
+14. Pressing `a` neither adds a star nor takes one away.
 
 ## Other rules
 - There are no drops. A check is answered only by a move on the board.
@@ -24,8 +26,10 @@ None.
 - A puzzle needn't need what its lesson brings. The king's `?` may change no label, one attacking `?` may be enough, and a puzzle on jumps may be solved at par without one.
 - The king's side is always to move. The attackers have no king, and nothing promotes.
 - The king's side uses the same table for its `?`, turned half way round.
-- A solved puzzle earns one star, and two if it's solved at par before any hint is taken. Later edits never take a star away, and undoing a hint doesn't bring the second one back.
+- A solved puzzle earns one star, and two if it's solved at par before any hint or look at the teacher's table. Later edits never take a star away, and neither undo nor starting again brings the second one back.
 - A hint makes one cell the same as the teacher's, missing marks first. There's none while the table is solved at par.
+- Once a puzzle has a star, `a` puts the teacher's table in place of the player's as one edit, and leaves the cursor where it is. If the table is already the teacher's, there's nothing more to undo. A look isn't a hint on the record.
+- The teacher's table is then edited and saved like any other, and becomes the best only if it has fewer marks.
 - The player may go to the next puzzle without solving this one. Each puzzle keeps its undo history until the program ends.
 - A puzzle's best is the solving table with the fewest marks that the player has reached, hinted or not, and on a tie the earlier one. `b` puts it back as one edit, and does nothing if there's none.
 - The record has a row for each puzzle of the course that has a mark, a star or a hint, and for the open one, which is selected first. The selection stops at the ends, and keys that the page doesn't list do nothing.
@@ -35,7 +39,7 @@ None.
 - A second game on a file that's in use says so and exits 1. A killed game doesn't block the next.
 - If a save fails, the top line says "Not saved", and it's tried again after each key, every second and on leaving. Leaving while unsaved says so and exits 1, even by Ctrl-C or a signal.
 - A `--save` file whose folder is missing, or that may be read but not written, is a save that fails. The folder isn't made. A home folder that doesn't exist counts as none.
-- A puzzle's saved stars are worked out again from its tables when it's opened. That changes nothing unless the file was forged.
+- A puzzle's saved stars are worked out again from its tables when it's opened, though its best table earns no more than was saved. That changes nothing unless the file was forged.
 - If the file is removed during play, the next save makes it again. If something else has taken its place, that's left alone and the save fails.
 - A square next to the king shows the threats that the king would meet there, so the square behind it on a slide's line is shown as attacked.
 - A lesson's new kind of mark is always in the teacher's table, though another table may solve the puzzle without it. Its extra `?` pieces are on at least one board, and not always the same one.
