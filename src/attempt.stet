@@ -1,5 +1,5 @@
 // The player's work on one puzzle.
-import ./course { Work, max_stars }
+import ./course { Work }
 import ./example { fits }
 import ./movement { Cell, Movement, cell_count }
 import ./puzzle { Puzzle }
@@ -17,15 +17,15 @@ pub type Attempt {
   history: List<Movement> = [],
 }
   // Every table that the player has reached has had its stars.
-  claim stars_earned(@puzzle, @guess, @has_had_hint) <= @stars
-  claim every earlier in @history { stars_earned(@puzzle, earlier, @has_had_hint) <= @stars }
+  claim stars_earned(@puzzle, @guess, @was_helped()) <= @stars
+  claim every earlier in @history { stars_earned(@puzzle, earlier, @was_helped()) <= @stars }
 
   // There's a best table exactly when there's a star, and it solves the puzzle.
   claim (@best is none) == (@stars == 0)
   claim if @best is some(kept) { fits(@puzzle.examples, kept) }
-  // The stars are the best table's, though a hint may have come after it.
+  // The stars are the best table's, though help may have come after it.
   claim if @best is some(kept) {
-    stars_earned(@puzzle, kept, @has_had_hint) <= @stars <= stars_earned(@puzzle, kept, false)
+    stars_earned(@puzzle, kept, @was_helped()) <= @stars <= stars_earned(@puzzle, kept, false)
   }
   // No table that the player has reached is better.
   claim not beats(@puzzle, @guess, @best)
@@ -33,7 +33,7 @@ pub type Attempt {
 
   // Stars come only from the table as it stands, and are never lost. A hint is never forgotten.
   claim every method {
-    @stars == max(old @stars, stars_earned(@puzzle, @guess, @has_had_hint))
+    @stars == max(old @stars, stars_earned(@puzzle, @guess, @was_helped()))
       and (@has_had_hint or not old @has_had_hint)
       and @puzzle == old @puzzle
   }
@@ -47,9 +47,16 @@ spec fn beats(puzzle: Puzzle, guess: Movement, best: Movement?) -> Bool {
   fits(puzzle.examples, guess) and if best is some(kept) { guess.mark_count() < kept.mark_count() }
 }
 
-spec fn stars_earned(puzzle: Puzzle, guess: Movement, has_had_hint: Bool) -> Int {
+// Help is a hint, or a look at the teacher's table with one star. Such a look leaves that star
+// beside a best table at par, so nothing more has to be kept of it.
+spec fn Attempt.was_helped(self) -> Bool {
+  @has_had_hint
+    or (@stars == 1 and @best is some(kept) and kept.mark_count() <= @puzzle.answer.mark_count())
+}
+
+spec fn stars_earned(puzzle: Puzzle, guess: Movement, was_helped: Bool) -> Int {
   if not fits(puzzle.examples, guess) { return 0 }
-  if has_had_hint or guess.mark_count() > puzzle.answer.mark_count() { 1 } else { 2 }
+  if was_helped or guess.mark_count() > puzzle.answer.mark_count() { 1 } else { 2 }
 }
 
 pub fn Attempt.new(take puzzle: Puzzle) -> Attempt {
@@ -70,10 +77,10 @@ pub fn Attempt.work(self) -> Work {
 // file can't give a star to one that doesn't solve the puzzle.
 pub fn Attempt.resume(take puzzle: Puzzle, work: Work) -> Attempt {
   var attempt = Attempt.new(puzzle)
-
-  // With both stars, any hint came after the best table.
-  if work.stars < max_stars { attempt.has_had_hint = work.has_had_hint }
   if work.best is some(best) { attempt.change_to(best) }
+
+  // A best table that came with help has one star, even at par.
+  attempt.stars = min(attempt.stars, work.stars)
   attempt.has_had_hint = work.has_had_hint
   attempt.change_to(work.guess)
   attempt.history.clear()
@@ -102,8 +109,8 @@ fn Attempt.stars_for(self, guess: Movement) -> Size {
 }
 
 pub fn Attempt.cycle_mark(edit self, cell: Cell) {
-  // Only a hint costs the second star, so each other edit has this claim.
-  claim @has_had_hint == old @has_had_hint
+  // Only a hint or a look costs the second star, so each other edit has this claim.
+  claim @has_had_hint == old @has_had_hint and @was_helped() == (old self).was_helped()
 
   var cycled = copy @guess
   cycled.cycle(cell)
@@ -111,27 +118,38 @@ pub fn Attempt.cycle_mark(edit self, cell: Cell) {
 }
 
 pub fn Attempt.erase_mark(edit self, cell: Cell) {
-  claim @has_had_hint == old @has_had_hint
+  claim @has_had_hint == old @has_had_hint and @was_helped() == (old self).was_helped()
 
   @change_to(@guess.with_mark(cell, :blank))
 }
 
 pub fn Attempt.clear(edit self) {
-  claim @has_had_hint == old @has_had_hint
+  claim @has_had_hint == old @has_had_hint and @was_helped() == (old self).was_helped()
 
   @change_to(Movement.blank())
 }
 
 // Does nothing if there's no best table.
 pub fn Attempt.restore_best(edit self) {
-  claim @has_had_hint == old @has_had_hint
+  claim @has_had_hint == old @has_had_hint and @was_helped() == (old self).was_helped()
   claim @guess == (old @best else old @guess)
 
   if @best is some(kept) { @change_to(kept) }
 }
 
+// Puts the teacher's table in place of the player's. Does nothing until the puzzle has a star.
+pub fn Attempt.show_answer(edit self) {
+  claim if old @stars == 0 { identical(self, old self) } else { @guess == @puzzle.answer }
+  claim @stars == old @stars and @has_had_hint == old @has_had_hint
+
+  if @stars == 0 { return }
+  stars_before = @stars
+  @change_to(@puzzle.answer)
+  @stars = stars_before
+}
+
 pub fn Attempt.undo(edit self) {
-  claim @has_had_hint == old @has_had_hint
+  claim @has_had_hint == old @has_had_hint and @was_helped() == (old self).was_helped()
 
   if @history.pop() is some(earlier) { @guess = earlier }
 }
@@ -152,7 +170,7 @@ pub fn Attempt.take_hint(edit self) -> Cell? {
         cell == hinted or @guess.marks[cell] == (old @guess).marks[cell]
       }
   } else {
-    @guess == old @guess and @has_had_hint == old @has_had_hint
+    @guess == old @guess and @has_had_hint == old @has_had_hint and @stars == old @stars
   }
 
   if @is_at_par() { return none }
@@ -176,8 +194,13 @@ fn Attempt.change_to(edit self, guess: Movement) {
   if guess == @guess { return }
   earned = @stars_for(guess)
   is_smaller = if @best is some(kept) { guess.mark_count() < kept.mark_count() } else { true }
-  if earned > 0 and is_smaller { @best = guess }
-  @stars = max(@stars, earned)
+
+  // Only a new best earns stars. Nothing beats the teacher's table, so copying it earns none.
+  if earned > 0 and is_smaller {
+    @best = guess
+    @stars = max(@stars, earned)
+  }
+
   @history.push(@guess)
   @guess = guess
 }

@@ -12,6 +12,7 @@ pub data Page {
   solutions: List<Movement> = [],
   stars: Int = 0,
   has_had_hint: Bool = false,
+  has_seen_answer: Bool = false,
 }
 
 pub fn Page.best(self) -> Movement? { @solutions.sorted_by(each => mark_count(each)).first() }
@@ -31,7 +32,7 @@ fn Page.enter(edit self, guess: Movement) {
     @solutions.push(guess)
   }
 
-  if @is_at_par() and not @has_had_hint { @stars = 2 }
+  if @is_at_par() and not @has_had_hint and not @has_seen_answer { @stars = 2 }
 }
 
 fn next_mark(cell: Cell, mark: Mark) -> Mark {
@@ -113,6 +114,10 @@ pub fn Player.press(edit self, key: Char) {
     'c' => page.enter(Movement.blank())
     'u' => if page.tables.size > 1 { _ = page.tables.pop() }
     'b' => if page.best() is some(best) { page.enter(best) }
+    'a' => if page.stars > 0 {
+      page.has_seen_answer = true
+      page.enter(copy page.puzzle.answer)
+    }
     't' => if not page.is_at_par() { @take_hint(edit page) }
     '\t' => @picked = (@focus() + 1) % page.puzzle.examples.size
     '1'..='9' => if Int(key) - '0' <= page.puzzle.examples.size { @picked = Int(key) - '1' }

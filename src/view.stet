@@ -69,6 +69,7 @@ fn press_on_puzzle(edit app: App, key: Key) -> Bool {
     :char('c') => app.attempt.clear()
     :char('u') => app.attempt.undo()
     :char('b') => app.attempt.restore_best()
+    :char('a') => app.attempt.show_answer()
     :char('t') => app.take_hint()
     :tab => app.pick_next_board()
     :char(digit) if digit is '1'..='9' => app.pick_board(Int(digit) - '1')

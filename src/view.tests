@@ -244,6 +244,54 @@ test "a hinted solution can be the best, and putting it back earns no more" {
   expect screen_after("ttcb") == screen_after("tt")
 }
 
+test "a does nothing until the puzzle has a star" {
+  keys = each("", " ", "t", "{three_steps}n")
+  expect screen_after("{keys}a") == screen_after(keys)
+  expect screen_after("{keys}au") == screen_after("{keys}u")
+}
+
+test "a puts in the teacher's table as one edit, whatever is marked" {
+  keys = three_steps + each("", "c", "cj ")
+  expect Game.new(1, 1).press("{keys}a").guess() == Puzzle.generate(1, 1).answer
+  expect screen_after("{keys}aau") == screen_after(keys)
+}
+
+test "with one star, a look earns no second one, then or later, and isn't a hint" {
+  var game = Game.new(1, 1)
+  expect game.press("{three_steps}a").comment().contains("with a little help")
+  _ = game.press(each("", "u", "c"))
+  if each(false, true) { _ = game.restart() }
+
+  // These are the teacher's table by four routes, and another table at par.
+  for keys in ["b", "xu", "ca", "ckkkkhhhhjll jjl ", "kkh "] {
+    expect game.press(keys).comment().contains("Solved at par")
+    expect game.press("r").record_rows() == ["▸ 1 First steps ★☆ 2 2"]
+    _ = game.press("r")
+  }
+}
+
+test "an a that came too early doesn't cost the second star" {
+  expect screen_after("a{three_steps}kx") == screen_after("{three_steps}kx")
+}
+
+test "after any keys, looks and restarts, the stars are the plain model's" {
+  set_time_limit(120s)
+  seed = each(0..2)
+  keys = "hjkl   xcbuuaaa{each("", "tr?")}".char_list()
+  var game = Game.new(seed, 1), modeled = Player.new(seed, 1), rng = random.new(seed)
+  play(edit game, edit modeled, "khha{keys_for(wasteful_answer(modeled.page().puzzle))}")
+  for _ in 0..10 {
+    for _ in 0..rng.below(12) {
+      play(edit game, edit modeled, "{keys[rng.below(keys.size)]}")
+    }
+
+    modeled.restart()
+    expect_screen(game.restart(), modeled)
+  }
+
+  expect modeled.page().has_seen_answer
+}
+
 test "t puts in one of the teacher's marks, under the cursor" {
   expect screen_after("t").contains("[●]") and screen_after("t").contains("1 mark,")
   expect screen_after("tt").contains("with a little help") and screen_after("tt").contains("★☆")
@@ -324,7 +372,7 @@ fn play(edit game: Game, edit modeled: Player, keys: Str) {
 test "through a long game, the whole page is the plain model's after every key" {
   set_time_limit(120s)
   first = each(1, 4, 11)
-  keys = "hjklhjkl      xcbbuuuttt\t\t13469?z".char_list()
+  keys = "hjklhjkl      xcbbaauuuttt\t\t13469?z".char_list()
   var game = Game.new(4, first), modeled = Player.new(4, first), rng = random.new(first)
 
   // Random keys rarely solve a puzzle, so the game starts by solving one, over par and then at par.
@@ -346,7 +394,7 @@ test "through a long game, the whole page is the plain model's after every key" 
 test "a game that's started again and again keeps all but its undo history and its cursor" {
   set_time_limit(120s)
   seed = each(0..3)
-  keys = "hjkl   xcbbuutttnp".char_list()
+  keys = "hjkl   xcbbauutttnp".char_list()
   var game = Game.new(seed, 1), modeled = Player.new(seed, 1), rng = random.new(seed)
   play(edit game, edit modeled, "khh{keys_for(modeled.page().puzzle.answer)}")
   for _ in 0..20 {
@@ -362,7 +410,7 @@ test "a game that's started again and again keeps all but its undo history and i
 test "keys that are typed ahead do what they would one at a time" {
   set_time_limit(120s)
   seed = each(0..3)
-  keys = "hjkl   xcbut\t14nnnpppp?z".char_list()
+  keys = "hjkl   xcbaut\t14nnnpppp?z".char_list()
   var game = Game.new(seed, 2), modeled = Player.new(seed, 2), rng = random.new(seed)
   for _ in 0..30 {
     typed = List.filled_by(rng.below(8), _ => keys[rng.below(keys.size)])
@@ -374,7 +422,7 @@ test "keys that are typed ahead do what they would one at a time" {
 test "as the terminal shrinks and grows, keys act only on the page that's in sight" {
   set_time_limit(120s)
   seed = each(0..3)
-  keys = "hjkl   xcbutt\t13np??z".char_list()
+  keys = "hjkl   xcbautt\t13np??z".char_list()
   small_sizes = [(79, 24), (80, 23), (30, 2), (200, 10)]
   var game = Game.new(seed, 2), modeled = Player.new(seed, 2), rng = random.new(seed)
   for _ in 0..40 {
@@ -391,8 +439,8 @@ test "as the terminal shrinks and grows, keys act only on the page that's in sig
 test "through visits to the record, every page is the plain model's" {
   set_time_limit(120s)
   seed = each(0..3)
-  puzzle_keys = "hjkl  xcbuttnnp".char_list()
-  record_keys = "kkkkjj tbcunp?".char_list()
+  puzzle_keys = "hjkl  xcbauttnnp".char_list()
+  record_keys = "kkkkjj tbacunp?".char_list()
   var game = Game.new(seed, 1), modeled = Player.new(seed, 1), rng = random.new(seed)
   play(edit game, edit modeled, "khh{keys_for(modeled.page().puzzle.answer)}n")
   for leaving in "\rr".repeat(8).chars {
