@@ -37,6 +37,7 @@ The game saves as you play. If it can't, the top line says "Not saved" until it 
 | space, Enter | Change the mark: a step and then a slide next to the piece, or a jump farther out |
 | `x`, `c`, `u` | Erase a mark, clear the table, undo |
 | `b` | Put back your best table: the first solution with the fewest marks |
+| `a` | Once the puzzle has a star, put the teacher's table in place of yours. It isn't a hint and changes no stars, but if you have only one, you can't earn the second afterwards |
 | Tab, `1` to `6` | Have a board explained |
 | `t` | Take a hint |
 | `n`, `p` | Next and previous puzzle |

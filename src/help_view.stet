@@ -12,13 +12,14 @@ const rules_text = """
   CHECKMATE: no ▽ move does, whether it flees, takes or blocks. No drops.
   A slide stops at the first piece, and a jump passes over. ▽ tables face down.
   ★ for any table that fits. ★★ for par, the fewest marks, without a hint.
+  With a ★, press a to see the teacher's table. After that you can't earn ★★.
   Blue squares on the boards are where the cursor points from each ?.
   """
 
 const keys_text = """
   arrows, hjkl  move   u  undo         b  best table  tab, 1-6  explain a board
   space, enter  mark   c  clear all    r  record      n, p      next, previous
-  x, backspace  erase  t  take a hint  q  quit
+  x, backspace  erase  t  take a hint  q  quit        a         teacher's table
   """
 
 const options_text = "Options: --seed N  --puzzle N  --new  --save FILE  --no-save  --help"

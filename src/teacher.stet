@@ -21,7 +21,8 @@ pub fn comment(attempt: Attempt) -> Text {
   } else if attempt.guess == attempt.puzzle.answer {
     "Solved at par! The very piece I had in mind. Press n to go on."
   } else {
-    "Solved at par! Mine was another piece, but yours is as good. Press n to go on."
+    "Solved at par! Mine was another piece, but yours is as good. "
+      + "Press a to see it, or n to go on."
   }
 }
 

@@ -551,6 +551,16 @@ test "the help gives the keys for the best table and the record, and the options
     .contains(each("b  best table", "r  record", "--new  --save FILE  --no-save"))
 }
 
+test "the help gives the key for the teacher's table, and what a look costs" {
+  expect screen_after("?").contains(each("a         teacher's table", "you can't earn ★★."))
+}
+
+test "the teacher offers to show a piece that differs from the player's" {
+  expect Game.new(1, 1).press("  jjl ").comment()
+    == "Solved at par! Mine was another piece, but yours is as good. "
+      + "Press a to see it, or n to go on."
+}
+
 test "an edit isn't drawn until it has been saved, and keys that come together share a save" {
   var window = window_at(1, 1), session = ui.Session.new((80, 24)), saves = List<Course>()
   before = render(edit session, edit window).text()
