@@ -40,6 +40,9 @@ fn main() {
 
   game.press("tttttt")
   game.wait_for("★ 2001")
+  game.press("c")
+  game.wait_for("0 marks")
+  game.hold('a')
   game.kill()
 
   var next = Typist.start()

@@ -10,11 +10,15 @@ fn main() {
   game.wait_for("1 mark,")
   game.press("utttttt")
   game.wait_for("Solved at par")
+  game.press("c")
+  game.wait_for("0 marks, par 6")
+  game.hold('a')
+  game.wait_for("Solved at par")
   game.press("n")
   game.wait_for("Puzzle 13")
 
   // It keeps up with any key that's held. Both n and p pass over puzzles that haven't been seen.
-  for key in "nphjkl xcbut\t1?r".chars { game.hold(key) }
+  for key in "nphjkl xcbaut\t1?r".chars { game.hold(key) }
   game.wait_for("Puzzle 13")
 
   // Holding n skips ahead without a long wait.
