@@ -38,6 +38,11 @@ pub type Attempt {
       and @puzzle == old @puzzle
   }
 
+  // Whatever a player does after help, it stays help, and earns no second star.
+  claim every method {
+    if (old self).was_helped() { @was_helped() and @stars <= max(old @stars, 1) }
+  }
+
   // Only a better table replaces the best, so a tie keeps the earlier one.
   claim every method {
     @best == if beats(@puzzle, @guess, old @best) { @guess } else { old @best }
@@ -87,9 +92,10 @@ pub fn Attempt.resume(take puzzle: Puzzle, work: Work) -> Attempt {
   attempt
 }
 
-// Starting again adds no star and removes none, and forgets no hint, mark or best table.
+// Starting again adds no star and removes none, and forgets no help, mark or best table.
 pub proof fn resuming_changes_nothing(attempt: Attempt) {
   claim Attempt.resume(attempt.puzzle, attempt.work()).work() == attempt.work()
+  claim Attempt.resume(attempt.puzzle, attempt.work()).was_helped() == attempt.was_helped()
 }
 
 pub fn Attempt.is_solved(self) -> Bool {
@@ -141,6 +147,10 @@ pub fn Attempt.restore_best(edit self) {
 pub fn Attempt.show_answer(edit self) {
   claim if old @stars == 0 { identical(self, old self) } else { @guess == @puzzle.answer }
   claim @stars == old @stars and @has_had_hint == old @has_had_hint
+  claim if @stars == 1 { @was_helped() }
+
+  // It's one edit, or none if the table stays as it was.
+  claim @history == if @guess == old @guess { old @history } else { old @history + [old @guess] }
 
   if @stars == 0 { return }
   stars_before = @stars
