@@ -64,8 +64,10 @@ The generator checks each puzzle's par, and that it has what's new in its lesson
 
 Working on one puzzle:
 - A table counts as a solution exactly when it gives every board its label.
-- The stars are the most that any of the player's tables has earned: one for a solution, and two for one at par before any hint. No edit, undo or hint takes a star away.
+- The stars are the most that any of the player's tables has earned: one for a solution, and two for one at par before any hint or look at the teacher's table. No edit, undo or hint takes a star away.
 - A hint makes one differing cell the same as the teacher's, and changes no other. It's refused exactly when the puzzle is solved at par.
+- Looking at the teacher's table changes nothing until the puzzle has a star. After that it puts that table in place as one edit, neither adds a star nor takes one away, and isn't noted as a hint.
+- After a look with one star, nothing that the player does earns the second, even once the puzzle has been resumed.
 - There's a best table exactly when there's a star, and it solves the puzzle. Only a solution with fewer marks replaces it, and any such solution does.
 
 Keeping progress:
@@ -77,7 +79,7 @@ Keeping progress:
 ## What's only tested
 The proofs stop short of the screen, the keyboard and the disk.
 - All drawing, including that it follows each edit. The tests read the page back from its characters. They compare the positions with the puzzle's, and the signs, verdicts and explanation with what a separate, plain model of shogi makes of the table that's drawn beside them.
-- What each key does, undo, which cell a hint picks, and that a puzzle keeps its marks and stars while another is open. Long games are compared with a plain model after every key, also with keys typed ahead and a terminal that shrinks and grows.
+- What each key does, that `a` leaves the cursor alone, undo, which cell a hint picks, and that a puzzle keeps its marks and stars while another is open. Long games are compared with a plain model after every key, also with keys typed ahead and a terminal that shrinks and grows.
 - That the known pieces' tables are those of shogi. The proofs take them as given.
 - That a lesson has no crowded boards, and no extra `?` before its time.
 - That a seed gives the same puzzles as it always has, and that saved work goes back to the puzzle that it came from.
