@@ -51,30 +51,33 @@ Judging a board:
 - A piece reaches just the squares that its table gives. A slide stops at the first occupied square, and only a jump passes over a piece.
 
 Which sign a square gets, for a given board and table:
-- It's an escape exactly when the king can legally move there. In a check, every other square where a reply ends is a capture or a block.
-- Any other square shows a threat by `?` if an attacking `?` reaches it, a threat by others if only known attackers do, and otherwise nothing. Next to the king, those are the threats that it would meet there.
-- A square that the king could step to is never left without a sign, and the king's own square shows a threat exactly when it's in check.
+- It shows an escape (`○`) exactly when the king can legally move there. Otherwise it shows a take or block (`□`) exactly when another piece can end a check by moving there.
+- Any other square shows `×` if an attacking `?` reaches it, `+` if only known attackers do, and otherwise no threat.
+- A square that the king could step to is never left without a sign, and its threats are those that the king would meet there.
+- The king's own square shows a threat, as `!`, exactly when it's in check.
 
 Every puzzle that's set:
-- It's solved by the table that it was made from, by no table with fewer marks than par, and never by the empty table. It has all three labels, and its lesson's par.
+- The teacher's table solves it at par, and no table with fewer marks does, nor the empty one. It has all three labels, and its par is the one that its lesson sets.
 - No board has more of a known piece than a shogi set, two pawns of a side on one file, a pawn or a lance on its last rank, or a knight on its last two. No known piece gives check.
 - The teacher's table has only steps in puzzles 1 and 2, a slide and no jump in 3 and 4, and a jump from 5 on. From 8 on some board has two attacking `?`, and from 12 on some board has one on the king's side.
 
-The generator checks each puzzle's par, and that it has what's new in its lesson, and throws away one that fails. What's proved is that no such puzzle gets past those checks.
+Par, and what's new in the lesson, are checked each time a puzzle is made, and one that fails is thrown away. What's proved is that no puzzle that breaks those two rules gets past the checks.
 
 Working on one puzzle:
 - A table counts as a solution exactly when it gives every board its label.
 - The stars are the most that any of the player's tables has earned: one for a solution, and two for one at par before any hint or look at the teacher's table. No edit, undo or hint takes a star away.
 - A hint makes one differing cell the same as the teacher's, and changes no other. It's refused exactly when the puzzle is solved at par.
 - Looking at the teacher's table changes nothing until the puzzle has a star. After that it puts that table in place as one edit, neither adds a star nor takes one away, and isn't noted as a hint.
-- After a look with one star, nothing that the player does earns the second, even once the puzzle has been resumed.
+- After a look with one star, nothing that the player does earns the second. That still holds after a restart, if the look was saved.
 - There's a best table exactly when there's a star, and it solves the puzzle. Only a solution with fewer marks replaces it, and any such solution does.
 
 Keeping progress:
-- A puzzle that's resumed from what was kept of it has the same marks, stars, best table and hint.
-- Keeping one puzzle's work changes no other puzzle's, and keeping one course changes no other course.
-- Progress that's turned into bytes reads back the same.
-- A record's list has just the puzzles with kept work and the open one, in number order. It starts with the open one selected, and the selection is always among the rows in sight.
+- A puzzle that's reopened from its saved work has the same marks, stars and best table, and remembers a hint.
+- Updating one puzzle's saved work changes no other puzzle's, and updating one course changes no other course.
+- The save format loses nothing: progress reads back just as it was written.
+- The record opens with just the puzzles that have saved work and the open one, in number order, and with the open one selected. The selection is always among the rows in sight.
+
+These are about the progress that the running game holds. Getting it into the file safely is only tested, and has a known bug: a file that you copy over it during play, such as a backup, is overwritten by the next save (REVIEWS.md). So quit before you restore one.
 
 ## What's only tested
 The proofs stop short of the screen, the keyboard and the disk.
