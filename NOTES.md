@@ -1,7 +1,7 @@
 # Notes
 
 ## Open questions about the spec
-- A player with one star and no hint presses `a`, and now has a table at par. Can they still earn the second star, and does the record say "hint"? The ticket says only that looking changes no stars. For now the look gives up the second star, as a hint does, since otherwise erasing a mark and putting it back would earn it. The record doesn't say "hint", since none was taken.
+None.
 
 ## Rules that must always hold
 1. Every puzzle can be solved: the table that it was made from gives each board its label.
@@ -28,7 +28,8 @@
 - The king's side uses the same table for its `?`, turned half way round.
 - A solved puzzle earns one star, and two if it's solved at par before any hint or look at the teacher's table. Later edits never take a star away, and neither undo nor starting again brings the second one back.
 - A hint makes one cell the same as the teacher's, missing marks first. There's none while the table is solved at par.
-- Once a puzzle has a star, `a` puts the teacher's table in place of the player's as one edit, and leaves the cursor where it is. If the table is already the teacher's, there's nothing more to undo. A look isn't a hint on the record.
+- Once a puzzle has a star, `a` puts the teacher's table in place of the player's as one edit, and leaves the cursor where it is. If the table is already the teacher's, there's nothing more to undo.
+- A look at the teacher's table with one star gives up the second for good, as a hint does. The record doesn't say "hint" for it.
 - The teacher's table is then edited and saved like any other, and becomes the best only if it has fewer marks.
 - The player may go to the next puzzle without solving this one. Each puzzle keeps its undo history until the program ends.
 - A puzzle's best is the solving table with the fewest marks that the player has reached, hinted or not, and on a tie the earlier one. `b` puts it back as one edit, and does nothing if there's none.
