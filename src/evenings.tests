@@ -1,9 +1,10 @@
 // These tests run the real main again and again, on a simulated machine with terminals and a disk.
+import io
 import sim
 import extra/tui
 import server/scenarios {
   HostProcess, becomes_true, read_file, read_file_bytes, run_command, start_command, wait,
-  set_disk_fault, power_loss, write_file,
+  set_disk_fault, power_loss, remove_file, write_file,
 }
 import ./course { Course, Work }
 import ./main
@@ -401,5 +402,61 @@ test "on a slow disk, the screen keeps up with a held key" with scenarios {
     expect seen.size > 1
       and becomes_true(500ms, () => screen(game).words_at(0, 0, 30) == "Your record")
     expect press(game, "r").guess() == one_step
+  })
+}
+
+fn saved_bytes() -> List<u8> { read_file_bytes(home_file) else panic("there's no file") }
+
+// As cp does, this leaves it the same file, with other contents.
+fn copy_over(contents: [u8]) {
+  file = io.open_to_write("/home/ann/.missing-piece")
+  file.resize(0)
+  file.write_at(0, contents)
+}
+
+fn solve_first_puzzle() -> HostProcess {
+  game = start("--seed 1")
+  expect stars(press(game, two_steps)) == "★★"
+  game
+}
+
+fn expect_unsaved_exit(game: HostProcess) {
+  expect game.wait_for_exit(2s) == 1
+  expect game.terminal_output().contains("missing-piece: Not saved")
+}
+
+test "a backup that's restored during play is left alone" with scenarios {
+  at_home(() => {
+    _ = quit(solve_first_puzzle())
+    backup = saved_bytes()
+    remove_file(home_file)
+
+    game = start("--seed 2")
+    copy_over(backup)
+    expect says_not_saved(press(game, " "))
+    game.type_text("q")
+    expect_unsaved_exit(game)
+    expect saved_bytes() == backup
+    expect quit(start("")) == "You earned 2 stars. To carry on, run with --seed 1 --puzzle 1"
+  })
+}
+
+test "saving stops while the file has other contents, and only then" with scenarios {
+  at_home(() => {
+    game = start("--seed 1")
+    _ = press(game, " ")
+    copy_over(saved_bytes())
+    solved = press(game, "jjl ")
+    expect stars(solved) == "★★" and not says_not_saved(solved)
+
+    for contents in ["hello", ""] {
+      copy_over(contents)
+      expect says_not_saved(press(game, "n")) and read_file(home_file) == contents
+    }
+
+    remove_file(home_file)
+    expect not says_not_saved(press(game, "p"))
+    _ = quit(game)
+    expect_puzzle(screen(start("")), 2, Movement.blank(), total: 2)
   })
 }
