@@ -8,6 +8,7 @@ import server/scenarios {
 }
 import ./course { Course, Work }
 import ./main
+import ./meddling { Meddling, copy_over }
 import ./movement { Movement }
 import ./progress { Progress }
 import ./screen { Screen }
@@ -405,14 +406,9 @@ test "on a slow disk, the screen keeps up with a held key" with scenarios {
   })
 }
 
-fn saved_bytes() -> List<u8> { read_file_bytes(home_file) else panic("there's no file") }
+fn home_path() -> Path { "/home/ann/.missing-piece" }
 
-// As cp does, this leaves it the same file, with other contents.
-fn copy_over(contents: [u8]) {
-  file = io.open_to_write("/home/ann/.missing-piece")
-  file.resize(0)
-  file.write_at(0, contents)
-}
+fn saved_bytes() -> List<u8> { read_file_bytes(home_file) else panic("there's no file") }
 
 fn solve_first_puzzle() -> HostProcess {
   game = start("--seed 1")
@@ -432,7 +428,7 @@ test "a backup that's restored during play is left alone" with scenarios {
     remove_file(home_file)
 
     game = start("--seed 2")
-    copy_over(backup)
+    copy_over(home_path(), backup)
     expect says_not_saved(press(game, " "))
     game.type_text("q")
     expect_unsaved_exit(game)
@@ -445,12 +441,12 @@ test "saving stops while the file has other contents, and only then" with scenar
   at_home(() => {
     game = start("--seed 1")
     _ = press(game, " ")
-    copy_over(saved_bytes())
+    copy_over(home_path(), saved_bytes())
     solved = press(game, "jjl ")
     expect stars(solved) == "★★" and not says_not_saved(solved)
 
     for contents in ["hello", ""] {
-      copy_over(contents)
+      copy_over(home_path(), contents)
       expect says_not_saved(press(game, "n")) and read_file(home_file) == contents
     }
 
@@ -458,5 +454,20 @@ test "saving stops while the file has other contents, and only then" with scenar
     expect not says_not_saved(press(game, "p"))
     _ = quit(game)
     expect_puzzle(screen(start("")), 2, Movement.blank(), total: 2)
+  })
+}
+
+test "what's put in the file's place in the middle of a slow save is left alone" with scenarios {
+  at_home(() => {
+    game = start("--seed 1")
+    versions = [saved_bytes()]
+    set_disk_fault(:slow(1s))
+    game.type_text(" ")
+    wait(each(100ms, 900ms, 1500ms))
+    meddling: Meddling = each(:copy_over(:another_game), :move_over(:another_game))
+    contents = meddling.apply(home_path(), versions)
+    wait(5s)
+    expect read_file_bytes(home_file) == contents and says_not_saved(press(game, "n"))
+    expect io.list_names("/home/ann") == [".missing-piece", ".profile"]
   })
 }

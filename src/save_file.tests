@@ -1,4 +1,5 @@
 import system { FakeDisk }
+import ./meddling { Meddling }
 
 with Fs, Disk, FileInfo, FileControl = FakeDisk.new()
 
@@ -96,4 +97,31 @@ test "a power cut leaves the old game or the new, and the new once a save has re
   file.save(1, course_at(3)) catch _ { has_returned = false }
   Disk.restart(each(0..10))
   expect saved_number("game") == 3 or (saved_number("game") == 2 and not has_returned)
+}
+
+test "a save replaces only what its game last read or wrote" (
+  is_reopened: Bool,
+  rounds: List<List<Meddling>>,
+) {
+  var file = game_in("game"), versions: List<List<u8>> = [io.read("game")]
+  if is_reopened {
+    _ = take file
+    file = SaveFile.open("game")
+  }
+
+  for round, meddlings in rounds {
+    for meddling in meddlings { _ = meddling.apply("game", versions) }
+    found = Fs.files.get("game").map(contents => copy contents)
+    if found is none or found == versions.last() {
+      file.save(round, course_at(3))
+      expect Progress.decode(io.read("game")) == file.progress
+      expect SaveFile.open("game") fails io.Error { reason: :busy, .. }
+      versions.push(io.read("game"))
+    } else {
+      expect file.save(round, course_at(3)) fails io.Error { reason: :changed, .. }
+      expect io.read("game") == found
+    }
+
+    expect io.list_names(".") == ["game"]
+  }
 }
