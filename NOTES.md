@@ -18,6 +18,7 @@ None.
 12. A seed always gives the same puzzles. Saved work names its puzzle only by seed and number.
 13. `a` shows nothing of the teacher's table until the puzzle has a star.
 14. Pressing `a` neither adds a star nor takes one away.
+15. The game never replaces contents that it didn't itself read at the start or write. README.md gives the one limit.
 
 ## Other rules
 - There are no drops. A check is answered only by a move on the board.
@@ -41,7 +42,7 @@ None.
 - If a save fails, the top line says "Not saved", and it's tried again after each key, every second and on leaving. Leaving while unsaved says so and exits 1, even by Ctrl-C or a signal.
 - A `--save` file whose folder is missing, or that may be read but not written, is a save that fails. The folder isn't made. A home folder that doesn't exist counts as none.
 - A puzzle's saved stars are worked out again from its tables when it's opened, though its best table earns no more than was saved. That changes nothing unless the file was forged.
-- If the file is removed during play, the next save makes it again. If something else has taken its place, that's left alone and the save fails.
+- If the file is removed during play, the next save makes it again. If it has other contents than the game last read or wrote, even an older save of its own, they're left alone and the save fails, however they got there. A copy with the very same bytes is harmless.
 - A square next to the king shows the threats that the king would meet there, so the square behind it on a slide's line is shown as attacked.
 - A lesson's new kind of mark is always in the teacher's table, though another table may solve the puzzle without it. Its extra `?` pieces are on at least one board, and not always the same one.
 - Every puzzle has all three labels, and no known piece gives check at the start.

@@ -23,6 +23,8 @@ A course is a seed, which always gives the same puzzles. Each puzzle's marks, st
 
 The game saves as you play. If it can't, the top line says "Not saved" until it can again.
 
+If you put something else in the file's place during play, such as a backup, the game leaves it alone and can't save. There's one limit: a save checks the file and then replaces it, and a copy that's made in the instant between the two can't be noticed, and is lost. So it's safest to quit before you restore a backup.
+
 | Option | What it does |
 |-|-|
 | `--seed N` | Open that course, at the puzzle where you left it |
@@ -77,7 +79,7 @@ Keeping progress:
 - The save format loses nothing: progress reads back just as it was written.
 - The record opens with just the puzzles that have saved work and the open one, in number order, and with the open one selected. The selection is always among the rows in sight.
 
-These are about the progress that the running game holds. Getting it into the file safely is only tested, and has a known bug: a file that you copy over it during play, such as a backup, is overwritten by the next save (REVIEWS.md). So quit before you restore one.
+These are about the progress that the running game holds. Getting it into the file safely is only tested.
 
 ## What's only tested
 The proofs stop short of the screen, the keyboard and the disk.
@@ -87,7 +89,7 @@ The proofs stop short of the screen, the keyboard and the disk.
 - That a lesson has no crowded boards, and no extra `?` before its time.
 - That a seed gives the same puzzles as it always has, and that saved work goes back to the puzzle that it came from.
 - The totals, what a row of the record says, and that a puzzle with no mark, star or hint has no row.
-- That a change is saved before it's shown, that a damaged file is refused, that one game at a time uses a file, and what happens when saving fails. The tests run the whole program on a simulated disk, with kills, power cuts and failures.
+- That a change is saved before it's shown, that a damaged file is refused, that one game at a time uses a file, that other contents put in its place are left alone, and what happens when saving fails. The tests run the whole program on a simulated disk, with kills, power cuts and failures.
 - That a course of 1,000 puzzles starts and shows its record in under two seconds.
 - That generating a puzzle finishes. It retries until one is good, which typically takes a tenth or two of a second, and now and then a whole one.
 - That the game keeps up with a key that's held down.

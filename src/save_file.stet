@@ -78,7 +78,12 @@ pub fn SaveFile.save(edit self, seed: Int, take course: Course) {
   }
 
   contents = @progress.encode()
-  fill(draft, contents) catch e {
+  {
+    fill(draft, contents)
+
+    // A sync can take seconds, in which the file may have changed.
+    _ = @reclaim()
+  } catch e {
     _ = Disk.unlink(draft.handle)
     fail e
   }
@@ -100,12 +105,28 @@ fn fill(draft: io.File, contents: [u8]) {
 }
 
 // Says what a save may replace. The locked file may have gone, as when a disk is taken out and put
-// back, and another game may have saved there meanwhile. That game's work mustn't be lost.
+// back, and another game may have saved there meanwhile. And a program such as cp ignores the lock,
+// so even the same file may have other contents. Those mustn't be lost.
 fn SaveFile.reclaim(edit self) -> Overwrite {
-  if @locked is some(file) and has_name(file, @path) { return :writable }
-  file = lock(@path) else return :nothing
-  found = file.read_all()
-  if @contents != found and @unconfirmed != found { fail io.error(@path, :changed) }
-  (@locked, @contents) = (file, found)
+  if @locked is some(file) and has_name(file, @path) {
+    @contents = @recognize(file)
+  } else {
+    found = lock(@path) else return :nothing
+    @contents = @recognize(found)
+    @locked = found
+  }
+
   :writable
+}
+
+// Returns the file's contents, and fails unless they're this game's own.
+fn SaveFile.recognize(self, file: io.File) -> List<u8> {
+  if @contents is some(known) and holds(file, known) { return known }
+  if @unconfirmed is some(known) and holds(file, known) { return known }
+  fail io.error(@path, :changed)
+}
+
+// Another program's file may be too large to read whole.
+fn holds(file: io.File, contents: [u8]) -> Bool {
+  file.size() == contents.size and file.read_all() == contents
 }
