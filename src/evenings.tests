@@ -471,3 +471,38 @@ test "what's put in the file's place in the middle of a slow save is left alone"
     expect io.list_names("/home/ann") == [".missing-piece", ".profile"]
   })
 }
+
+test "leaving makes a removed file again" with scenarios {
+  at_home(() => {
+    game = solve_first_puzzle()
+    remove_file(home_file)
+    (key, exit_code) = each(("q", 0), ("\x03", 130))
+    game.type_text(key)
+    expect game.wait_for_exit(2s) == exit_code
+    expect quit(start("")) == "You earned 2 stars. To carry on, run with --seed 1 --puzzle 1"
+  })
+}
+
+test "leaving says so if the file's folder has gone, and doesn't make it" with scenarios {
+  at_home(() => {
+    game = start("--save dir/game --seed 1")
+    _ = press(game, two_steps)
+    io.remove_tree("dir")
+    game.type_text("q")
+    expect_unsaved_exit(game)
+    expect not io.exists("dir")
+  })
+}
+
+test "leaving says so if an older copy has taken the file's place" with scenarios {
+  at_home(() => {
+    game = start("--seed 1")
+    _ = press(game, " ")
+    older = saved_bytes()
+    _ = press(game, "jjl ")
+    if each(true, false) { io.save(home_path(), older) } else { copy_over(home_path(), older) }
+    game.type_text("q")
+    expect_unsaved_exit(game)
+    expect saved_bytes() == older
+  })
+}
