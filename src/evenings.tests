@@ -506,3 +506,71 @@ test "leaving says so if an older copy has taken the file's place" with scenario
     expect saved_bytes() == older
   })
 }
+
+table Leaving  | exit_code: Int {
+  by_q         | 0
+  by_ctrl_c    | 130
+  by_hangup    | 129
+  by_interrupt | 130
+  by_quit      | 131
+  by_terminate | 143
+}
+
+fn leave(game: HostProcess, way: Leaving) {
+  match way {
+    :by_q => game.type_text("q")
+    :by_ctrl_c => game.type_text("\x03")
+    :by_hangup => game.signal(:hup)
+    :by_interrupt => game.signal(:int)
+    :by_quit => game.signal(:quit)
+    :by_terminate => game.signal(:term)
+  }
+}
+
+// Whether the file has the solved first puzzle of seed 1, with these marks in its table.
+fn file_has_work(guess: Movement) -> Bool {
+  saved = read_file_bytes(home_file) else return false
+  Progress.decode(saved)?.course_of(1).work_on(1) == Work { guess, best: solution, stars: 2 }
+}
+
+// Three presses of space bring the table back to what it was.
+type Presses = Int where 0 <= it <= 3
+
+test "a game leaves with all of its work in the file, or says that it couldn't" (
+  meddlings: (Meddling?, Meddling?),
+  is_disk_broken: Bool,
+  presses: Presses,
+  way: Leaving,
+) with scenarios {
+  set_time_limit(120s)
+  at_home(() => {
+    game = start("--seed 1")
+    var versions = [" ", "jjl kkh"].map(keys => {
+      _ = press(game, keys)
+      saved_bytes()
+    })
+
+    if meddlings.0 is some(meddling) { _ = meddling.apply(home_path(), versions) }
+    if is_disk_broken { set_disk_fault(:error, optional: true) }
+    for _ in 0..presses {
+      if not says_not_saved(press(game, " ")) { versions.push(saved_bytes()) }
+    }
+
+    if meddlings.1 is some(meddling) and not is_disk_broken {
+      _ = meddling.apply(home_path(), versions)
+    }
+
+    guess = screen(game).guess()
+    found = read_file_bytes(home_file)
+    can_save = not is_disk_broken and (found is none or found == versions.last())
+    is_kept = can_save or file_has_work(guess)
+    leave(game, way)
+    if is_kept {
+      expect game.wait_for_exit(2s) == way.exit_code and file_has_work(guess)
+      expect not game.terminal_output().contains("missing-piece: Not saved")
+    } else {
+      expect_unsaved_exit(game)
+      expect read_file_bytes(home_file) == found
+    }
+  })
+}

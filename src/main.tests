@@ -2,6 +2,7 @@
 import io
 import sockets { FakeSignals }
 import system { FakeDisk, FakeEnv, FakeLog, FakeStdin, FakeStdout }
+import tasks
 import unix { FakeTerminal }
 
 fn disk_with_home() -> FakeDisk {
@@ -44,6 +45,25 @@ test "it says so if there's no terminal" {
   Terminal.attached = false
   expect main() == 1 and Log.lines.any(line => line.contains("can't use the terminal"))
   expect not io.exists("/home/ann/.missing-piece")
+}
+
+test "a removed file is made again even if the terminal breaks" {
+  run_as_written()
+  Stdin.after(2s, "q")
+  _ = tasks.all(
+    () => main(),
+    () => {
+      _ = tasks.sleep(1s)
+      io.remove("/home/ann/.missing-piece")
+      if each(true, false) {
+        Terminal.set_input_mode.answer_next(:failed(:other))
+      } else {
+        Stdout.lost = true
+      }
+    },
+  )
+
+  expect io.exists("/home/ann/.missing-piece")
 }
 
 test "it says how to carry on" {
