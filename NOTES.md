@@ -19,6 +19,7 @@ None.
 13. `a` shows nothing of the teacher's table until the puzzle has a star.
 14. Pressing `a` neither adds a star nor takes one away.
 15. The game never replaces contents that it didn't itself read at the start or write. README.md gives the one limit.
+16. Unless it's run with `--no-save`, a game that leaves without saying "Not saved" has all of its work in the file.
 
 ## Other rules
 - There are no drops. A check is answered only by a move on the board.
@@ -39,10 +40,11 @@ None.
 - What's saved is the course last played, each course's last open puzzle, and each puzzle's marks, stars, best table and whether a hint was taken. A course counts as played once it's on the screen.
 - On leaving, the program prints the course's total and the options that open the same puzzle from the same file.
 - A second game on a file that's in use says so and exits 1. A killed game doesn't block the next.
-- If a save fails, the top line says "Not saved", and it's tried again after each key, every second and on leaving. Leaving while unsaved says so and exits 1, even by Ctrl-C or a signal.
+- If a save fails, the top line says "Not saved", and it's tried again after each key and every second.
+- On leaving, even by Ctrl-C or a signal, the game reads the file. One that holds just what a save would write is fine, even if it can't be written and the top line said "Not saved". Otherwise the game saves, and if that fails it says "Not saved" and exits 1.
 - A `--save` file whose folder is missing, or that may be read but not written, is a save that fails. The folder isn't made. A home folder that doesn't exist counts as none.
 - A puzzle's saved stars are worked out again from its tables when it's opened, though its best table earns no more than was saved. That changes nothing unless the file was forged.
-- If the file is removed during play, the next save makes it again. If it has other contents than the game last read or wrote, even an older save of its own, they're left alone and the save fails, however they got there. A copy with the very same bytes is harmless.
+- If the file is removed during play, the next save makes it again with every course in it, and so does leaving. If it has other contents than the game last read or wrote, even an older save of its own, they're left alone and the save fails, however they got there. A copy with the very same bytes is harmless.
 - A square next to the king shows the threats that the king would meet there, so the square behind it on a slide's line is shown as attacked.
 - A lesson's new kind of mark is always in the teacher's table, though another table may solve the puzzle without it. Its extra `?` pieces are on at least one board, and not always the same one.
 - Every puzzle has all three labels, and no known piece gives check at the start.

@@ -21,7 +21,7 @@ It needs a UTF-8 terminal of at least 80×24.
 
 A course is a seed, which always gives the same puzzles. Each puzzle's marks, stars and best table, and whether you took a hint, are kept in `.missing-piece` in your home folder. Undo history isn't kept. One game at a time can use a file.
 
-The game saves as you play. If it can't, the top line says "Not saved" until it can again.
+The game saves as you play. If it can't, the top line says "Not saved" until it can again. When you leave, it checks that the file has all of your work, and makes it again if it was removed. If the work can't be kept, it says "Not saved" and exits with 1.
 
 If you put something else in the file's place during play, such as a backup, the game leaves it alone and can't save. There's one limit: a save checks the file and then replaces it, and a copy that's made in the instant between the two can't be noticed, and is lost. So it's safest to quit before you restore a backup.
 
@@ -89,7 +89,7 @@ The proofs stop short of the screen, the keyboard and the disk.
 - That a lesson has no crowded boards, and no extra `?` before its time.
 - That a seed gives the same puzzles as it always has, and that saved work goes back to the puzzle that it came from.
 - The totals, what a row of the record says, and that a puzzle with no mark, star or hint has no row.
-- That a change is saved before it's shown, that a damaged file is refused, that one game at a time uses a file, that other contents put in its place are left alone, and what happens when saving fails. The tests run the whole program on a simulated disk, with kills, power cuts and failures.
+- That a change is saved before it's shown, that a damaged file is refused, that one game at a time uses a file, that other contents put in its place are left alone, that leaving keeps all the work or says that it couldn't, and what happens when saving fails. The tests run the whole program on a simulated disk, with kills, power cuts and failures.
 - That a course of 1,000 puzzles starts and shows its record in under two seconds.
 - That generating a puzzle finishes. It retries until one is good, which typically takes a tenth or two of a second, and now and then a whole one.
 - That the game keeps up with a key that's held down.

@@ -115,6 +115,13 @@ fn save(edit file: SaveFile?, seed: Int, course: Course) -> io.Error? {
   none
 }
 
+// Returns why the file may lack some of the work, if it may.
+fn finish(edit file: SaveFile?, seed: Int, course: Course) -> io.Error? {
+  edit opened = try file
+  opened.finish(seed, course) catch e { return e }
+  none
+}
+
 fn parting_line(options: Options, app: App) -> Text {
   stars = app.course().total_stars().with_noun("star", "stars")
   file_option = if options.save is some(file) {
@@ -142,7 +149,7 @@ fn main() -> u8 {
   }
 
   app = window.app
-  failure = if window.needs_saving() { save(edit file, app.seed, app.course()) } else { none }
+  failure = finish(edit file, app.seed, app.course())
   Console.print(parting_line(options, app))
   if failure is some(cause) { return io.report(1, "missing-piece: Not saved: {cause}") }
 

@@ -25,29 +25,40 @@ pub data NotASavedGame {}
 // Changes nothing on the disk. If there's no file, the first save makes it.
 pub fn SaveFile.open(path: Path) -> SaveFile {
   file = lock(path) else return SaveFile { path }
+  (contents, progress) = read_game(file)
+  SaveFile { path, progress, locked: file, contents }
+}
 
+fn read_game(file: io.File) -> (List<u8>, Progress) {
   // Another program's file may be too large to read whole.
   if file.read_exact(0, header.size) != copy header.bytes { fail NotASavedGame {} }
   contents = file.read_all()
   progress = Progress.decode(contents) else fail NotASavedGame {}
-  SaveFile { path, progress, locked: file, contents }
+  (contents, progress)
 }
+
+// Returns none if there's no file. It needs no lock, since a save replaces the file in one step.
+fn read_progress(path: Path) -> Progress? { read_game(try open_existing(path)).1 }
 
 // Whether opening or saving failed because another game got there first.
 pub fn is_in_use(error: io.Error) -> Bool { error.reason is :busy | :exists | :changed }
 
 // Returns none if there's no file.
-fn lock(path: Path) -> io.File? {
+fn open_existing(path: Path) -> io.File? {
   found = try io.stat(path)
   if found.kind is :folder { fail io.error(path, :is_folder) }
   if found.kind is not :file { fail io.error(path, :not_file) }
 
   // Unlike opening it to write, this works for a file that the player may only read.
-  file = match Disk.open(:path(path), :manage, :default) {
+  match Disk.open(:path(path), :manage, :default) {
     :ok(handle) => io.File.of(handle, path.display())
     :failed(reason) => fail io.error(path, reason)
   }
+}
 
+// Returns none if there's no file.
+fn lock(path: Path) -> io.File? {
+  file = try open_existing(path)
   file.lock(0s)
 
   // Another game may have saved since it was opened, which released the lock on the old file.
@@ -59,9 +70,26 @@ fn has_name(file: io.File, path: Path) -> Bool {
   io.stat(path) is some(found) and found.is_same_file(file.stat())
 }
 
-// Whatever fails, the file is whole. It holds either what it did before or all of the progress.
 pub fn SaveFile.save(edit self, seed: Int, take course: Course) {
   @progress.keep(seed, course)
+  @write()
+}
+
+// The save on leaving. It goes by what the file holds now, whatever became of the earlier saves. A
+// file that has everything is left as it is, so it needn't be writable.
+pub fn SaveFile.finish(edit self, seed: Int, take course: Course) {
+  @progress.keep(seed, course)
+  has_everything = (@progress_in_file() == @progress) catch _ { false }
+  if not has_everything or @unconfirmed is not none { @write() }
+}
+
+fn SaveFile.progress_in_file(self) -> Progress? {
+  if @locked is some(file) and has_name(file, @path) { return read_game(file).1 }
+  read_progress(@path)
+}
+
+// Whatever fails, the file is whole. It holds either what it did before or all of the progress.
+fn SaveFile.write(edit self) {
   overwrite = @reclaim()
 
   // A link stays a link.
@@ -88,14 +116,15 @@ pub fn SaveFile.save(edit self, seed: Int, take course: Course) {
     fail e
   }
 
-  @unconfirmed = contents
-  match Disk.publish(draft.handle, even_if_canceled: true, stays_open: true) {
-    :done => (@locked, @contents) = (draft, @unconfirmed.take())
-    :failed(reason) => fail io.error(@path, reason)
-    else => fail io.error(@path, :other)
-  }
+  outcome = Disk.publish(draft.handle, even_if_canceled: true, stays_open: true)
+  if outcome is :failed(reason) and reason is not :other { fail io.error(@path, reason) }
 
+  // After any other failure the draft may have the name, but might lose it in a power cut.
+  @unconfirmed = contents
+  if outcome is not :done { fail io.error(@path, :other) }
+  (@locked, @contents) = (draft, contents)
   io.sync_parent(target)
+  @unconfirmed = none
 }
 
 fn fill(draft: io.File, contents: [u8]) {

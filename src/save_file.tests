@@ -125,3 +125,21 @@ test "a save replaces only what its game last read or wrote" (
     expect io.list_names(".") == ["game"]
   }
 }
+
+test "leaving is a success if the file has everything, though it can't be written" {
+  var file = game_in("game")
+  file_details.chmod("game", each(0o444, 0))
+  expect file.save(1, course_at(3)) fails io.Error { reason: :denied, .. }
+  expect file.finish(1, course_at(3)) fails io.Error { reason: :denied, .. }
+  file.finish(1, course_at(2))
+}
+
+test "whichever step of the last save failed, the work survives a power cut after leaving" {
+  var file = game_in("game")
+  Fs.failing_changes = [each(0..8)]
+  file.save(1, course_at(3)) catch _ {}
+  Fs.failing_changes = []
+  file.finish(1, course_at(3))
+  Disk.restart(each(0..10))
+  expect saved_number("game") == 3
+}

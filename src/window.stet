@@ -16,7 +16,7 @@ pub fn Window.new(take app: App, is_saved: Bool) -> Window {
   Window { app, shown: Frozen.of(app), is_saved }
 }
 
-pub fn Window.needs_saving(self) -> Bool { not @is_saved or @app.course() != @shown.course() }
+fn Window.needs_saving(self) -> Bool { not @is_saved or @app.course() != @shown.course() }
 
 // `save` returns whether it worked. Play goes on either way.
 pub fn Window.catch_up(edit self, save: fn(Course) -> Bool) {
