@@ -39,6 +39,7 @@ None.
 - Keys play only while the puzzle is in sight. On the help, any key but `q` just closes it. While the terminal is too small, they do nothing, though `q` and Ctrl-C still quit.
 - What's saved is the course last played, each course's last open puzzle, and each puzzle's marks, stars, best table and whether a hint was taken. A course counts as played once it's on the screen.
 - On leaving, the program prints the course's total and the options that open the same puzzle from the same file.
+- `--list` prints a line such as `seed 9: 1 star, puzzle 3 (last played)` for each course, or `No saved courses` if there's no file or no course. It needs no terminal, and refuses a bad file or a missing home folder as a start does. A total of 1,000 or more has commas, as in the parting line.
 - A second game on a file that's in use says so and exits 1. A killed game doesn't block the next.
 - If a save fails, the top line says "Not saved", and it's tried again after each key and every second.
 - On leaving, even by Ctrl-C or a signal, the game reads the file. One that holds just what a save would write is fine, even if it can't be written and the top line said "Not saved". Otherwise the game saves, and if that fails it says "Not saved" and exits 1.

@@ -22,7 +22,7 @@ const keys_text = """
   x, backspace  erase  t  take a hint  q  quit        a         teacher's table
   """
 
-const options_text = "Options: --seed N  --puzzle N  --new  --save FILE  --no-save  --help"
+const options_text = "Options: --seed N  --puzzle N  --new  --save FILE  --no-save  --list  --help"
 
 const tables_per_row = 4
 

@@ -15,7 +15,7 @@ import ./app { App }
 import ./course { Course }
 import ./lesson { PuzzleNumber }
 import ./progress { Progress }
-import ./save_file { NotASavedGame, SaveFile, is_in_use }
+import ./save_file { NotASavedGame, SaveFile, is_in_use, read_progress }
 import ./view
 import ./window { Window }
 
@@ -27,9 +27,12 @@ data Options {
   new: Bool,              // start a new course, and keep the others
   save: cli.File?,        // keep progress in FILE, and not in ~/.missing-piece
   no_save: Bool,          // read and write nothing
+  list: Bool,             // print the saved courses, and don't play
 }
   where not new or seed is none, "--new can't be used with --seed",
-    not no_save or save is none, "--save can't be used with --no-save"
+    not no_save or save is none, "--save can't be used with --no-save",
+    not list or (seed is none and puzzle is none and not new and not no_save),
+    "--list can't be used with any option but --save"
 
 Options is cli.Cli { save as "--save FILE" }
 
@@ -87,11 +90,13 @@ fn file_in_home() -> Path? {
   path
 }
 
-// Returns none for --no-save.
-fn open_save_file(options: Options) -> SaveFile? {
-  if options.no_save { return none }
+// Passes the saved game's path to `read`, and says in the player's words why that failed.
+fn read_or_refuse<T: Owned>(
+  options: Options,
+  read: fn(Path) -> T fails NotASavedGame | io.Error,
+) -> T {
   path = options.save?.path() else file_in_home() else fail Refusal.no_home
-  SaveFile.open(path) catch e {
+  read(path) catch e {
     match e {
       NotASavedGame(_) => fail Refusal.not_a_saved_game(path.display())
       io.Error(cause) if is_in_use(cause) => fail Refusal.in_use(path.display())
@@ -99,6 +104,29 @@ fn open_save_file(options: Options) -> SaveFile? {
     }
   }
 }
+
+// Returns none for --no-save.
+fn open_save_file(options: Options) -> SaveFile? {
+  if options.no_save { return none }
+  read_or_refuse(options, path => SaveFile.open(path))
+}
+
+fn list_courses(options: Options) {
+  // It changes nothing, and takes no lock that could get in a game's way.
+  claim never uses files except [files.read]
+  claim io.File.lock never called
+
+  progress = read_or_refuse(options, path => read_progress(path)) else Progress.new()
+  seeds = progress.seeds()
+  if seeds.is_empty() { Console.print("No saved courses") }
+  for seed in seeds {
+    course = progress.course_of(seed)
+    note = if progress.last_seed == seed { " (last played)" } else { "" }
+    Console.print("seed {seed}: {stars_in(course)}, puzzle {course.open_number}{note}")
+  }
+}
+
+fn stars_in(course: Course) -> Text { course.total_stars().with_noun("star", "stars") }
 
 fn open_course(options: Options, progress: Progress) -> App {
   last_seed = if options.new { none } else { progress.last_seed }
@@ -123,7 +151,6 @@ fn finish(edit file: SaveFile?, seed: Int, course: Course) -> io.Error? {
 }
 
 fn parting_line(options: Options, app: App) -> Text {
-  stars = app.course().total_stars().with_noun("star", "stars")
   file_option = if options.save is some(file) {
     // A name that begins with a dash would be taken for an option.
     "--save{if file.text().starts_with("-") { "=" } else { " " }}{shlex.quote(file.text())} "
@@ -134,11 +161,16 @@ fn parting_line(options: Options, app: App) -> Text {
   }
 
   place = "--seed {app.seed} --puzzle {app.wanted_number}"
-  "You earned {stars}. To carry on, run with {file_option}{place}"
+  "You earned {stars_in(app.course())}. To carry on, run with {file_option}{place}"
 }
 
 fn main() -> u8 {
   options = cli.read<Options>("missing-piece") catch e { return cli.report(e) }
+  if options.list {
+    list_courses(options) catch e { return io.report(1, "missing-piece: {e}") }
+    return 0
+  }
+
   var file = open_save_file(options) catch e { return io.report(1, "missing-piece: {e}") }
   var window = Window.new(open_course(options, file?.progress else Progress.new()), is_saved: false)
   (ending, signal) = run_on_screen(edit window, edit file) catch e {

@@ -20,6 +20,14 @@ pub fn Progress.new() -> Progress { Progress {} }
 
 pub fn Progress.has_played(self, seed: Int) -> Bool { @courses.has(seed) }
 
+// The seeds that have been played, lowest first.
+pub fn Progress.seeds(self) -> List<Int> {
+  claim result.is_sorted()
+  claim every seed: Int { result.has(seed) == @has_played(seed) }
+
+  @courses.keys().sorted()
+}
+
 pub fn Progress.course_of(self, seed: Int) -> Course { @courses.get(seed) else Course.new() }
 
 // That course becomes the one last played.

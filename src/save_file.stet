@@ -38,27 +38,32 @@ fn read_game(file: io.File) -> (List<u8>, Progress) {
 }
 
 // Returns none if there's no file. It needs no lock, since a save replaces the file in one step.
-fn read_progress(path: Path) -> Progress? { read_game(try open_existing(path)).1 }
+pub fn read_progress(path: Path) -> Progress? {
+  if not has_file(path) { return none }
+  read_game(io.open(path)).1
+}
 
 // Whether opening or saving failed because another game got there first.
 pub fn is_in_use(error: io.Error) -> Bool { error.reason is :busy | :exists | :changed }
 
-// Returns none if there's no file.
-fn open_existing(path: Path) -> io.File? {
-  found = try io.stat(path)
+// Fails if something other than a file is there.
+fn has_file(path: Path) -> Bool {
+  found = io.stat(path) else return false
   if found.kind is :folder { fail io.error(path, :is_folder) }
   if found.kind is not :file { fail io.error(path, :not_file) }
-
-  // Unlike opening it to write, this works for a file that the player may only read.
-  match Disk.open(:path(path), :manage, :default) {
-    :ok(handle) => io.File.of(handle, path.display())
-    :failed(reason) => fail io.error(path, reason)
-  }
+  true
 }
 
 // Returns none if there's no file.
 fn lock(path: Path) -> io.File? {
-  file = try open_existing(path)
+  if not has_file(path) { return none }
+
+  // Unlike opening it to write, this works for a file that the player may only read.
+  file = match Disk.open(:path(path), :manage, :default) {
+    :ok(handle) => io.File.of(handle, path.display())
+    :failed(reason) => fail io.error(path, reason)
+  }
+
   file.lock(0s)
 
   // Another game may have saved since it was opened, which released the lock on the old file.

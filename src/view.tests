@@ -548,7 +548,7 @@ test "a larger terminal shows the same page, in the middle" {
 
 test "the help gives the keys for the best table and the record, and the options" {
   expect screen_after("?")
-    .contains(each("b  best table", "r  record", "--new  --save FILE  --no-save"))
+    .contains(each("b  best table", "r  record", "--new  --save FILE  --no-save  --list"))
 }
 
 test "the help gives the key for the teacher's table, and what a look costs" {
