@@ -637,3 +637,15 @@ test "--list is in the help, and takes no option but --save" with scenarios {
     }
   })
 }
+
+test "a --save name that ends in a slash is refused, and nothing is made" with scenarios {
+  at_home(() => {
+    expect_refusal("--save /home/ann/new/ --seed 1", "/home/ann/new/")
+    expect io.list_names("/home/ann") == [".profile"]
+
+    _ = quit(solve_first_puzzle())
+    before = saved_bytes()
+    expect_refusal("--save {home_file}/", "\"{home_file}/\" is a name for a folder")
+    expect saved_bytes() == before and io.list_names("/home/ann") == [".missing-piece", ".profile"]
+  })
+}
