@@ -1,4 +1,5 @@
 // These tests run the real main again and again, on a simulated machine with terminals and a disk.
+import file_details
 import io
 import sim
 import extra/tui
@@ -647,5 +648,39 @@ test "a --save name that ends in a slash is refused, and nothing is made" with s
     before = saved_bytes()
     expect_refusal("--save {home_file}/", "\"{home_file}/\" is a name for a folder")
     expect saved_bytes() == before and io.list_names("/home/ann") == [".missing-piece", ".profile"]
+  })
+}
+
+// Each name in dir, with its contents if it's a file.
+fn folder_contents() -> List<(Text, List<u8>?)> {
+  io.list_names("dir").map(name => (name, io.read("dir/{name}") catch _ { none }))
+}
+
+test "any --save name is either saved every time or never written to" with scenarios {
+  set_time_limit(120s)
+  at_home(() => {
+    write_file("dir/game", Progress.new().encode())
+    io.make_folders("dir/folder")
+    file_details.make_symlink("new", "dir/to_file")
+    file_details.make_symlink("new/", "dir/to_folder")
+    file_details.make_symlink("to_folder", "dir/to_link")
+    before = folder_contents()
+
+    start_of_name = each("new", "game", "folder", "to_file", "to_folder", "to_link")
+    name = "dir/{start_of_name}{each("", "/", "//", "/.", "/x")}"
+    game = start_command("--save {name} --seed 1", has_terminal: true)
+    if game.wait_for_exit(2s) is some(exit_code) {
+      output = game.terminal_output()
+      expect name is not "dir/new" | "dir/game" | "dir/to_file" | "dir/folder/x"
+      expect exit_code == 1 and output.contains(name) and not output.contains("in use")
+      expect not output.contains("\x1b") and folder_contents() == before
+    } else if says_not_saved(screen(game)) {
+      expect not name.ends_with("/") and says_not_saved(press(game, two_steps))
+      expect folder_contents() == before
+    } else {
+      expect not says_not_saved(press(game, two_steps))
+      _ = quit(game)
+      expect_puzzle(screen(start("--save {name}")), 1, solution, total: 2)
+    }
   })
 }

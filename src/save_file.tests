@@ -143,3 +143,17 @@ test "whichever step of the last save failed, the work survives a power cut afte
   Disk.restart(each(0..10))
   expect saved_number("game") == 3
 }
+
+test "a save that's refused at the last step leaves nothing beside the file" {
+  var file = game_in("game")
+  Disk.publish.answer_next(:failed(each(:exists, :denied, :full)))
+  expect file.save(1, course_at(3)) fails io.Error { .. }
+  expect io.list_names(".") == ["game"] and saved_number("game") == 2
+}
+
+test "nothing is made through a link to a folder's name that turns up during play" {
+  var file = SaveFile.open("game")
+  file_details.make_symlink("new/", "game")
+  expect file.save(1, course_at(2)) fails io.Error { reason: :is_folder, .. }
+  expect io.list_names(".") == ["game"]
+}
