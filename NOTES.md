@@ -43,6 +43,7 @@ None.
 - A second game on a file that's in use says so and exits 1. A killed game doesn't block the next.
 - If a save fails, the top line says "Not saved", and it's tried again after each key and every second.
 - On leaving, even by Ctrl-C or a signal, the game reads the file. One that holds just what a save would write is fine, even if it can't be written and the top line said "Not saved". Otherwise the game saves, and if that fails it says "Not saved" and exits 1.
+- A `--save` name that ends in a slash, or a link to such a name, is refused before the screen is taken over, and by `--list` too. The game names it, exits 1 and makes nothing.
 - A `--save` file whose folder is missing, or that may be read but not written, is a save that fails. The folder isn't made. A home folder that doesn't exist counts as none.
 - A puzzle's saved stars are worked out again from its tables when it's opened, though its best table earns no more than was saved. That changes nothing unless the file was forged.
 - If the file is removed during play, the next save makes it again with every course in it, and so does leaving. If it has other contents than the game last read or wrote, even an older save of its own, they're left alone and the save fails, however they got there. A copy with the very same bytes is harmless.

@@ -30,7 +30,7 @@ If you put something else in the file's place during play, such as a backup, the
 | `--seed N` | Open that course, at the puzzle where you left it |
 | `--puzzle N` | Open that puzzle, in whichever course opens |
 | `--new` | Start a new course, and keep the others. Not with `--seed` |
-| `--save FILE` | Use that file instead, so that pupils can share a machine |
+| `--save FILE` | Use that file instead, so that pupils can share a machine. The name can't end in a slash |
 | `--no-save` | Read and write nothing. Not with `--save` |
 | `--list` | Print each saved course's seed, stars and last open puzzle, lowest seed first, and mark the one last played. It changes nothing, and works while a game is open. Only with `--save`, or alone |
 

@@ -15,7 +15,7 @@ import ./app { App }
 import ./course { Course }
 import ./lesson { PuzzleNumber }
 import ./progress { Progress }
-import ./save_file { NotASavedGame, SaveFile, is_in_use, read_progress }
+import ./save_file { NotASavedGame, SaveFile, is_folder_name, is_in_use, read_progress }
 import ./view
 import ./window { Window }
 
@@ -37,12 +37,18 @@ data Options {
 Options is cli.Cli { save as "--save FILE" }
 
 // Why the game doesn't start.
-type Refusal = no_home | in_use(Text) | not_a_saved_game(Text) | unreadable(io.Error)
+type Refusal =
+  | no_home
+  | folder_name(Text)
+  | in_use(Text)
+  | not_a_saved_game(Text)
+  | unreadable(io.Error)
 
 Refusal is Shown {
   fn text(self) -> LogLine {
     match self {
       :no_home => "there's no home folder to save in, so run with --save FILE or --no-save"
+      :folder_name(path) => "{path} is a name for a folder, not a file"
       :in_use(path) => "{path} is in use by another game"
       :not_a_saved_game(path) => "{path} is damaged, or isn't a saved game"
       :unreadable(cause) => "can't read {cause}"
@@ -96,6 +102,7 @@ fn read_or_refuse<T: Owned>(
   read: fn(Path) -> T fails NotASavedGame | io.Error,
 ) -> T {
   path = options.save?.path() else file_in_home() else fail Refusal.no_home
+  if is_folder_name(path) { fail Refusal.folder_name(path.display()) }
   read(path) catch e {
     match e {
       NotASavedGame(_) => fail Refusal.not_a_saved_game(path.display())

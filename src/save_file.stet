@@ -46,6 +46,14 @@ pub fn read_progress(path: Path) -> Progress? {
 // Whether opening or saving failed because another game got there first.
 pub fn is_in_use(error: io.Error) -> Bool { error.reason is :busy | :exists | :changed }
 
+// Whether the path ends in a slash, or is a link to one that does. A save would drop the slash, and
+// so make a file that the path doesn't lead to.
+pub fn is_folder_name(path: Path) -> Bool {
+  // Opening or saving reports a link that can't be followed.
+  target = file_details.resolve_link(path) catch _ { path }
+  path.display().ends_with("/") or target.display().ends_with("/")
+}
+
 // Fails if something other than a file is there.
 fn has_file(path: Path) -> Bool {
   found = io.stat(path) else return false
@@ -95,6 +103,7 @@ fn SaveFile.progress_in_file(self) -> Progress? {
 
 // Whatever fails, the file is whole. It holds either what it did before or all of the progress.
 fn SaveFile.write(edit self) {
+  if is_folder_name(@path) { fail io.error(@path, :is_folder) }
   overwrite = @reclaim()
 
   // A link stays a link.
@@ -122,7 +131,10 @@ fn SaveFile.write(edit self) {
   }
 
   outcome = Disk.publish(draft.handle, even_if_canceled: true, stays_open: true)
-  if outcome is :failed(reason) and reason is not :other { fail io.error(@path, reason) }
+  if outcome is :failed(reason) and reason is not :other {
+    _ = Disk.unlink(draft.handle)
+    fail io.error(@path, reason)
+  }
 
   // After any other failure the draft may have the name, but might lose it in a power cut.
   @unconfirmed = contents
