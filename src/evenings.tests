@@ -684,3 +684,29 @@ test "any --save name is either saved every time or never written to" with scena
     }
   })
 }
+
+fn start_without_room(arguments: Str, size: (Int, Int) = (80, 23)) -> HostProcess {
+  game = start_command(arguments, has_terminal: true)
+  game.resize(size.0, size.1)
+  expect becomes_true(2s, () => game.terminal_output().contains("Make the terminal"))
+  game
+}
+
+// Returns as soon as the puzzle has been drawn.
+fn make_room(game: HostProcess) {
+  game.resize(80, 24)
+  expect becomes_true(2s, () => game.terminal_output().contains("MOVES"))
+}
+
+test "a course counts as played only once its puzzle has been on the screen" with scenarios {
+  at_home(() => {
+    _ = quit(solve_first_puzzle())
+    for options in ["--new", "--puzzle 9"] { _ = quit(start_without_room(options)) }
+    expect listing() == ["seed 1: 2 stars, puzzle 1 (last played)"]
+
+    game = start_without_room("--seed 2")
+    make_room(game)
+    game.signal(:kill)
+    expect quit(start("")).ends_with("--seed 2 --puzzle 1")
+  })
+}
