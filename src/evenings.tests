@@ -710,3 +710,58 @@ test "a course counts as played only once its puzzle has been on the screen" wit
     expect quit(start("")).ends_with("--seed 2 --puzzle 1")
   })
 }
+
+data Opening { has_played: Bool, seed: SmallSeed?, puzzle: EarlyPuzzle?, is_narrow: Bool }
+type SmallSeed = Int where 1 <= it <= 2
+type EarlyPuzzle = Int where 1 <= it <= 2
+
+// With no way of leaving, the game is killed.
+test "the file gains a course or a place exactly when its puzzle is drawn" (
+  opening: Opening,
+  is_drawn: Bool,
+  is_removed: Bool,
+  way: Leaving?,
+) with scenarios {
+  set_time_limit(120s)
+  at_home(() => {
+    var expected = Progress.new()
+    if opening.has_played {
+      var course = Course.new()
+      course.keep(1, Work { guess: solution, best: solution, stars: 2 })
+      expected.keep(1, course)
+      write_file(home_file, expected.encode())
+    }
+
+    seed_option = opening.seed.map(seed => "--seed {seed}") else "--new"
+    puzzle_option = opening.puzzle.map(number => "--puzzle {number}") else ""
+    size = if opening.is_narrow { (79, 50) } else { (200, 23) }
+    game = start_without_room("{seed_option} {puzzle_option}", size)
+    game.type_text("nt ")
+    wait(3s)
+    expect_refusal("", "is in use")
+
+    if is_drawn {
+      make_room(game)
+      game.resize(size.0, size.1)
+    }
+
+    if way is some(chosen) {
+      if is_removed { remove_file(home_file) }
+      leave(game, chosen)
+      expect game.wait_for_exit(2s) == chosen.exit_code
+    } else {
+      game.signal(:kill)
+    }
+
+    saved = Progress.decode(saved_bytes()) else panic("the file is damaged")
+    if is_drawn {
+      seed = opening.seed else saved.last_seed else panic("the new course wasn't saved")
+      expect opening.seed is not none or not expected.has_played(seed)
+      var course = expected.course_of(seed)
+      course.open_number = opening.puzzle else 1
+      expected.keep(seed, course)
+    }
+
+    expect saved == expected
+  })
+}
