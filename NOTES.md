@@ -37,7 +37,8 @@ None.
 - A puzzle's best is the solving table with the fewest marks that the player has reached, hinted or not, and on a tie the earlier one. `b` puts it back as one edit, and does nothing if there's none.
 - The record has a row for each puzzle of the course that has a mark, a star or a hint, and for the open one, which is selected first. The selection stops at the ends, and keys that the page doesn't list do nothing.
 - Keys play only while the puzzle is in sight. On the help, any key but `q` just closes it. While the terminal is too small, they do nothing, though `q` and Ctrl-C still quit.
-- What's saved is the course last played, each course's last open puzzle, and each puzzle's marks, stars, best table and whether a hint was taken. A course counts as played once it's on the screen.
+- What's saved is the course last played, each course's last open puzzle, and each puzzle's marks, stars, best table and whether a hint was taken.
+- A course counts as played once its puzzle is on the screen, and is saved just before that's drawn. While the terminal is still too small, no course is added, and the last course and its open puzzle stay as they were. A game that found no file makes one with no courses, so that it has the file to itself.
 - On leaving, the program prints the course's total and the options that open the same puzzle from the same file.
 - `--list` prints a line such as `seed 9: 1 star, puzzle 3 (last played)` for each course, or `No saved courses` if there's no file or no course. It needs no terminal, and refuses a bad file or a missing home folder as a start does. A total of 1,000 or more has commas, as in the parting line.
 - A second game on a file that's in use says so and exits 1. A killed game doesn't block the next.

@@ -70,15 +70,11 @@ shared port Saves = mailbox.Mailbox<Course, Bool>
 fn run_on_screen(edit window: Window, edit file: SaveFile?) -> (ui.Ending, SignalKind?) {
   seed = window.app.seed
   terminal.full_screen(time_to_stop, screen => with ScreenIo = screen.io(), Saves = mailbox.new() {
-    // If there was no file to lock, this settles which of two games gets it.
-    failure = save(edit file, seed, window.app.course())
-    if failure is some(cause) and is_in_use(cause) { fail Refusal.in_use(cause.path) }
-    window = Window.new(window.app, is_saved: failure is none)
-
+    reserve(edit file)
     tasks.cancel_when_with(
       edit file,
       () => run_view(edit window),
-      lent => mailbox.serve(Saves, course => save(edit lent, seed, course) is none),
+      lent => mailbox.serve(Saves, course => save(edit lent, seed, course)),
     )
   })
 }
@@ -143,15 +139,24 @@ fn open_course(options: Options, progress: Progress) -> App {
   App.new(seed, course)
 }
 
-// Returns why it failed, if it did.
-fn save(edit file: SaveFile?, seed: Int, course: Course) -> io.Error? {
-  edit opened = try file
-  opened.save(seed, course) catch e { return e }
-  none
+// If there was no file to lock, this settles which of two games gets it. Any other failure is left
+// for the first save to report.
+fn reserve(edit file: SaveFile?) {
+  edit opened = file else return
+  opened.reserve() catch e {
+    if is_in_use(e) { fail Refusal.in_use(e.path) }
+  }
+}
+
+// Returns false if it failed.
+fn save(edit file: SaveFile?, seed: Int, course: Course) -> Bool {
+  edit opened = file else return true
+  opened.save(seed, course) catch _ { return false }
+  true
 }
 
 // Returns why the file may lack some of the work, if it may.
-fn finish(edit file: SaveFile?, seed: Int, course: Course) -> io.Error? {
+fn finish(edit file: SaveFile?, seed: Int, course: Course?) -> io.Error? {
   edit opened = try file
   opened.finish(seed, course) catch e { return e }
   none
@@ -179,7 +184,7 @@ fn main() -> u8 {
   }
 
   var file = open_save_file(options) catch e { return io.report(1, "missing-piece: {e}") }
-  var window = Window.new(open_course(options, file?.progress else Progress.new()), is_saved: false)
+  var window = Window.new(open_course(options, file?.progress else Progress.new()))
   (ending, signal) = run_on_screen(edit window, edit file) catch e {
     return match e {
       Refusal(refusal) => io.report(1, "missing-piece: {refusal}")
@@ -188,7 +193,7 @@ fn main() -> u8 {
   }
 
   app = window.app
-  failure = finish(edit file, app.seed, app.course())
+  failure = finish(edit file, app.seed, window.played_course())
   Console.print(parting_line(options, app))
   if failure is some(cause) { return io.report(1, "missing-piece: Not saved: {cause}") }
 

@@ -83,15 +83,21 @@ fn has_name(file: io.File, path: Path) -> Bool {
   io.stat(path) is some(found) and found.is_same_file(file.stat())
 }
 
+// Makes the file if there was none, with no course in it, so that there's something to lock.
+pub fn SaveFile.reserve(edit self) {
+  if @locked is none { @write() }
+}
+
 pub fn SaveFile.save(edit self, seed: Int, take course: Course) {
   @progress.keep(seed, course)
   @write()
 }
 
 // The save on leaving. It goes by what the file holds now, whatever became of the earlier saves. A
-// file that has everything is left as it is, so it needn't be writable.
-pub fn SaveFile.finish(edit self, seed: Int, take course: Course) {
-  @progress.keep(seed, course)
+// file that has everything is left as it is, so it needn't be writable. `course` is none if the
+// player never saw it.
+pub fn SaveFile.finish(edit self, seed: Int, take course: Course?) {
+  if course is some(played) { @progress.keep(seed, played) }
   has_everything = (@progress_in_file() == @progress) catch _ { false }
   if not has_everything or @unconfirmed is not none { @write() }
 }

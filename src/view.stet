@@ -17,8 +17,10 @@ const page_rows = 24
 // something that the player can't see.
 type Page = size_notice | help | record | puzzle
 
+fn has_room(columns: Int, rows: Int) -> Bool { columns >= page_columns and rows >= page_rows }
+
 fn page_in_sight(app: App, columns: Int, rows: Int) -> Page {
-  if columns < page_columns or rows < page_rows { return :size_notice }
+  if not has_room(columns, rows) { return :size_notice }
   if app.is_help_open { :help } else if app.record is not none { :record } else { :puzzle }
 }
 
@@ -30,6 +32,9 @@ pub fn show(edit window: Window, save: fn(Course) -> Bool) {
   if not window.is_saved and ui.every("save again", 1s) { window.catch_up(save) }
 
   ui.with_size((columns, rows) => {
+    // This needs no handler, since it acts only once. A timer would come after keys typed ahead.
+    if has_room(columns, rows) { window.begin(save) }
+
     ui.intercept_keys(event => {
       :key(key, :plain) = event else return false
       is_taken = press(edit window.app, page_in_sight(window.app, columns, rows), key)
@@ -37,7 +42,10 @@ pub fn show(edit window: Window, save: fn(Course) -> Bool) {
       is_taken
     })
 
-    ui.canvas((edit frame) => draw(edit frame, window.shown.value, window.is_saved))
+    ui.canvas((edit frame) => match window.shown {
+      some(shown) => draw(edit frame, shown.value, window.is_saved)
+      none => draw_size_notice(edit frame)
+    })
   })
 }
 
@@ -99,10 +107,7 @@ fn press_on_record(edit app: App, key: Key) -> Bool {
 
 fn draw(edit frame: Frame, app: App, is_saved: Bool) {
   match page_in_sight(app, frame.columns, frame.rows) {
-    :size_notice => {
-      frame.put(0, 0, "Make the terminal {page_columns}×{page_rows},", palette.plain)
-      frame.put(0, 1, "or press q to quit.", palette.plain)
-    }
+    :size_notice => draw_size_notice(edit frame)
     :help => draw_centered(edit frame, (edit sheet) => help_view.draw(edit sheet, is_saved))
     :record => {
       record = app.record else panic("the record is in sight")
@@ -111,6 +116,11 @@ fn draw(edit frame: Frame, app: App, is_saved: Bool) {
     :puzzle =>
       draw_centered(edit frame, (edit sheet) => puzzle_view.draw(edit sheet, app, is_saved))
   }
+}
+
+fn draw_size_notice(edit frame: Frame) {
+  frame.put(0, 0, "Make the terminal {page_columns}×{page_rows},", palette.plain)
+  frame.put(0, 1, "or press q to quit.", palette.plain)
 }
 
 // A page has a fixed size, and sits in the middle of a larger terminal.

@@ -12,7 +12,7 @@ import ./screen { Screen, modeled_board }
 fn window_at(seed: Int, number: Int) -> Window {
   var course = Course.new()
   course.open_number = number
-  Window.new(App.new(seed, course), is_saved: true)
+  Window.new(App.new(seed, course))
 }
 
 fn render(edit session: ui.Session, edit window: Window, can_save: Bool = true) -> Frame {
@@ -49,7 +49,7 @@ fn Game.press(edit self, keys: Str) -> Screen {
 // Starts again from what would be saved.
 fn Game.restart(edit self) -> Screen {
   app = App.new(@window.app.seed, @window.app.course())
-  self = Game { window: Window.new(app, is_saved: true), session: ui.Session.new((80, 24)) }
+  self = Game { window: Window.new(app), session: ui.Session.new((80, 24)) }
   @press("")
 }
 
@@ -473,10 +473,7 @@ test "a long record scrolls as needed, and stops at its ends" {
   var course = Course.new()
   for number in reverse 1..1001 { course.keep(number, Work { has_had_hint: true }) }
   course.open_number = 500
-  var game = Game {
-    window: Window.new(App.new(1, course), is_saved: true),
-    session: ui.Session.new((80, 24)),
-  }
+  var game = Game { window: Window.new(App.new(1, course)), session: ui.Session.new((80, 24)) }
 
   for (keys, first, selected) in [
     ("r", 482, 500),
