@@ -1,4 +1,5 @@
-// Carries on a course of 1,000 puzzles in the built program, on a real disk, and kills it.
+// Carries on a course of 1,000 puzzles in the built program, on a real disk. It lists the course,
+// kills the game and disturbs its file.
 import io
 import /src/course { Course, Work }
 import /src/movement { Movement }
@@ -38,6 +39,10 @@ fn main() {
   second.wait_for("is in use")
   second.wait_for_exit(1)
 
+  var lister = Typist.start(is_listing: true)
+  lister.wait_for("seed 1: 2,000 stars, puzzle 1001 (last played)")
+  lister.wait_for_exit(0)
+
   game.press("tttttt")
   game.wait_for("★ 2001")
   game.press("c")
@@ -48,6 +53,21 @@ fn main() {
   var next = Typist.start()
   next.wait_for("with a little help")
   next.wait_for("★ 2001")
+
+  // Leaving makes a removed file again.
+  saved = io.read(".missing-piece")
+  io.remove(".missing-piece")
   next.press("q")
   next.wait_for_exit(0)
+  if Progress.decode(io.read(".missing-piece")) != Progress.decode(saved) { panic("work was lost") }
+
+  // What's written over the file in place is left alone.
+  var last = Typist.start()
+  last.wait_for("★ 2001")
+  io.open_to_write(".missing-piece").write_at(0, "hello")
+  last.press("c")
+  last.wait_for("Not saved")
+  last.press("q")
+  last.wait_for_exit(1)
+  if not io.read(".missing-piece").starts_with("hello") { panic("the file was replaced") }
 }

@@ -8,8 +8,8 @@ import extra/tui
 pub type Typist { child: exec.Child, screen: tui.Pane }
 
 // The program's home is the script's own folder.
-pub fn Typist.start() -> Typist {
-  program = settings.program("PROGRAM") else panic("PROGRAM isn't set")
+pub fn Typist.start(is_listing: Bool = false) -> Typist {
+  program = settings.path("PROGRAM") else panic("PROGRAM isn't set")
   options = exec.Start {
     input: :terminal,
     output: :terminal,
@@ -20,7 +20,8 @@ pub fn Typist.start() -> Typist {
     input_permit: exec.any_input(),
   }
 
-  :started(child) = exec.start(program, options) else panic("it didn't start")
+  command: exec.Command = if is_listing { "{program} --list" } else { "{program}" }
+  :started(child) = exec.start(command, options) else panic("it didn't start")
   Typist { child, screen: tui.Pane.new(80, 24, 0) }
 }
 
