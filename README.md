@@ -32,7 +32,7 @@ If you put something else in the file's place during play, such as a backup, the
 | `--new` | Start a new course, and keep the others. Not with `--seed` |
 | `--save FILE` | Use that file instead, so that pupils can share a machine. The name can't end in a slash |
 | `--no-save` | Read and write nothing. Not with `--save` |
-| `--list` | Print each saved course's seed, stars and last open puzzle, lowest seed first, and mark the one last played. It changes nothing, and works while a game is open. Only with `--save`, or alone |
+| `--list` | Print each saved course's seed, stars and last open puzzle, lowest seed first, and mark the one last played. It changes nothing, and works while a game is open. Not with any option but `--save` |
 
 | Key | What it does |
 |-|-|
@@ -79,8 +79,9 @@ Keeping progress:
 - Updating one puzzle's saved work changes no other puzzle's, and updating one course changes no other course.
 - The save format loses nothing: progress reads back just as it was written.
 - The record opens with just the puzzles that have saved work and the open one, in number order, and with the open one selected. The selection is always among the rows in sight.
+- The seeds that are gathered for `--list` are just those of the saved courses, lowest first.
 
-These are about the progress that the running game holds. Getting it into the file safely is only tested.
+These are about the progress that the running game holds. Getting it into the file safely is only tested. Of the file itself, one thing is proved: `--list` only reads it.
 
 ## What's only tested
 The proofs stop short of the screen, the keyboard and the disk.
@@ -91,6 +92,8 @@ The proofs stop short of the screen, the keyboard and the disk.
 - That a seed gives the same puzzles as it always has, and that saved work goes back to the puzzle that it came from.
 - The totals, what a row of the record says, and that a puzzle with no mark, star or hint has no row.
 - That a change is saved before it's shown, that a damaged file is refused, that one game at a time uses a file, that other contents put in its place are left alone, that leaving keeps all the work or says that it couldn't, and what happens when saving fails. The tests run the whole program on a simulated disk, with kills, power cuts and failures.
+- That a course isn't saved until there's room to draw its puzzle, and that a `--save` name that ends in a slash is refused.
+- What `--list` prints, and that it doesn't disturb a game that's open.
 - That a course of 1,000 puzzles starts and shows its record in under two seconds.
 - That generating a puzzle finishes. It retries until one is good, which typically takes a tenth or two of a second, and now and then a whole one.
 - That the game keeps up with a key that's held down.

@@ -1,4 +1,5 @@
 # Reviews
+Of the bugs below, 1, 2 and 4 have been fixed, and 3 and 5 are open. Of the questions for the owner, three are settled in NOTES.md: a look with one star, finding an old course, and leaving after the file has gone.
 
 ## 2027-01-08, of 8a75c57
 Everything here was seen in the built program, on a pseudo-terminal. Each case starts with an empty home folder. "Solve" means space, `j`, `j`, `l`, space, which earns two stars in seed 1, puzzle 1.

@@ -22,7 +22,7 @@ pub type SaveFile {
 // The file is empty, cut short, damaged or some other program's.
 pub data NotASavedGame {}
 
-// Changes nothing on the disk. If there's no file, the first save makes it.
+// Changes nothing on the disk. If there's no file, `reserve` or the first save makes it.
 pub fn SaveFile.open(path: Path) -> SaveFile {
   file = lock(path) else return SaveFile { path }
   (contents, progress) = read_game(file)
