@@ -765,3 +765,80 @@ test "the file gains a course or a place exactly when its puzzle is drawn" (
     expect saved == expected
   })
 }
+
+test "a hint after the second star is on the record, and costs nothing" with scenarios {
+  at_home(() => {
+    first = solve_first_puzzle()
+    _ = press(first, "ct")
+    _ = quit(first)
+    expect press(start(""), "r").record_rows() == ["▸ 1 First steps ★★ 2 2 hint"]
+  })
+}
+
+test "--no-save makes no file, and is in the parting line" with scenarios {
+  at_home(() => {
+    game = start("--no-save --seed 1")
+    _ = press(game, "tt")
+    expect quit(game) == "You earned 1 star. To carry on, run with --no-save --seed 1 --puzzle 1"
+    expect io.list_names("/home/ann") == [".profile"]
+  })
+}
+
+test "a puzzle whose marks are erased loses its row, but not its undo history" with scenarios {
+  at_home(() => {
+    game = start("--seed 1")
+    expect press(game, " nr").record_rows() == ["1 First steps ☆☆ - 2", "▸ 2 More steps ☆☆ - 3"]
+    expect press(game, "rpxnr").record_rows() == ["▸ 2 More steps ☆☆ - 3"]
+    expect_puzzle(press(game, "rpu"), 1, one_step, total: 0)
+  })
+}
+
+test "leaving makes a link's removed file again, and keeps the link" with scenarios {
+  at_home(() => {
+    file_details.make_symlink("game", "dir/link")
+    game = start("--save dir/link --seed 1")
+    _ = press(game, two_steps)
+    remove_file("dir/game")
+    _ = quit(game)
+    expect file_details.link_target("dir/link") == "game"
+    expect io.list_names("dir") == ["game", "link", "other"]
+    for name in ["link", "game"] {
+      expect listing("--save dir/{name}") == ["seed 1: 2 stars, puzzle 1 (last played)"]
+    }
+  })
+}
+
+test "once a missing folder is made, the file is saved and locked without a key" with scenarios {
+  at_home(() => {
+    game = start("--save later/game --seed 1")
+    expect says_not_saved(press(game, two_steps))
+    io.make_folders("later")
+    expect becomes_true(2s, () => not says_not_saved(screen(game)))
+    expect listing("--save later/game") == ["seed 1: 2 stars, puzzle 1 (last played)"]
+    expect_refusal("--save later/game", "is in use")
+    _ = quit(game)
+  })
+}
+
+test "a file that leaving makes again has every course in it" with scenarios {
+  at_home(() => {
+    _ = quit(solve_first_puzzle())
+    game = start("--seed 2 --puzzle 3")
+    remove_file(home_file)
+    expect listing() == ["No saved courses"]
+    _ = quit(game)
+    expect listing() == ["seed 1: 2 stars, puzzle 1", "seed 2: 0 stars, puzzle 3 (last played)"]
+  })
+}
+
+// The file is recognized by its bytes, so this needs the puzzles to be saved in the same order.
+test "a backup is harmless after an edit that was undone" with scenarios {
+  at_home(() => {
+    game = start("--seed 1")
+    _ = press(game, " n p")
+    backup = saved_bytes()
+    for key in ["c", "u"] { _ = press(game, key) }
+    copy_over(home_path(), backup)
+    expect not says_not_saved(press(game, " "))
+  })
+}
