@@ -15,7 +15,7 @@ import ./app { App }
 import ./course { Course }
 import ./lesson { PuzzleNumber }
 import ./progress { Progress }
-import ./save_file { NotASavedGame, SaveFile, is_folder_name, is_in_use, read_progress }
+import ./save_file { NotASavedGame, SaveFile, is_folder_name, may_be_in_use, read_progress }
 import ./view
 import ./window { Window }
 
@@ -102,7 +102,7 @@ fn read_or_refuse<T: Owned>(
   read(path) catch e {
     match e {
       NotASavedGame(_) => fail Refusal.not_a_saved_game(path.display())
-      io.Error(cause) if is_in_use(cause) => fail Refusal.in_use(path.display())
+      io.Error(cause) if may_be_in_use(cause) => fail Refusal.in_use(path.display())
       io.Error(cause) => fail Refusal.unreadable(cause)
     }
   }
@@ -144,7 +144,7 @@ fn open_course(options: Options, progress: Progress) -> App {
 fn reserve(edit file: SaveFile?) {
   edit opened = file else return
   opened.reserve() catch e {
-    if is_in_use(e) { fail Refusal.in_use(e.path) }
+    if may_be_in_use(e) { fail Refusal.in_use(e.path) }
   }
 }
 

@@ -6,17 +6,26 @@ import file_details
 import io
 import system { Overwrite }
 import ./course { Course }
+import ./draft { Draft, Published }
 import ./progress { Progress, header }
 
 pub type SaveFile {
   pub readonly path: Path,
   // Includes whatever couldn't be saved.
   pub readonly progress: Progress = Progress.new(),
-  // None until there's a file.
+  // None until there's a file. Another program may have removed or replaced it since.
   locked: io.File? = none,
-  // What this game last found or put in the file, and what a save that failed may have put there.
-  contents: List<u8>? = none,
-  unconfirmed: List<u8>? = none,
+  own_contents: OwnContents = OwnContents {},
+  // Whether the file may hold a save that a power cut would undo.
+  has_unsynced_save: Bool = false,
+}
+
+// The only contents that a save may replace.
+type OwnContents {
+  // What this game last found or put in the file.
+  known: List<u8>? = none,
+  // What a save that failed may have put there instead.
+  maybe_written: List<u8>? = none,
 }
 
 // The file is empty, cut short, damaged or some other program's.
@@ -26,7 +35,7 @@ pub data NotASavedGame {}
 pub fn SaveFile.open(path: Path) -> SaveFile {
   file = lock(path) else return SaveFile { path }
   (contents, progress) = read_game(file)
-  SaveFile { path, progress, locked: file, contents }
+  SaveFile { path, progress, locked: file, own_contents: OwnContents { known: contents } }
 }
 
 fn read_game(file: io.File) -> (List<u8>, Progress) {
@@ -43,8 +52,9 @@ pub fn read_progress(path: Path) -> Progress? {
   read_game(io.open(path)).1
 }
 
-// Whether opening or saving failed because another game got there first.
-pub fn is_in_use(error: io.Error) -> Bool { error.reason is :busy | :exists | :changed }
+// Whether another game could be the cause of this error. Other things give the same ones, such as a
+// file that's too busy to be replaced, or another program that makes or changes it.
+pub fn may_be_in_use(error: io.Error) -> Bool { error.reason is :busy | :exists | :changed }
 
 // Whether the path ends in a slash, or is a link to one that does. A save would drop the slash, and
 // so make a file that the path doesn't lead to.
@@ -83,6 +93,11 @@ fn has_name(file: io.File, path: Path) -> Bool {
   io.stat(path) is some(found) and found.is_same_file(file.stat())
 }
 
+// The locked file, if it still has the name.
+fn still_at(locked: io.File?, path: Path) -> read io.File? {
+  if locked is some(file) and has_name(file, path) { file } else { none }
+}
+
 // Makes the file if there was none, with no course in it, so that there's something to lock.
 pub fn SaveFile.reserve(edit self) {
   if @locked is none { @write() }
@@ -99,86 +114,69 @@ pub fn SaveFile.save(edit self, seed: Int, take course: Course) {
 pub fn SaveFile.finish(edit self, seed: Int, take course: Course?) {
   if course is some(played) { @progress.keep(seed, played) }
   has_everything = (@progress_in_file() == @progress) catch _ { false }
-  if not has_everything or @unconfirmed is not none { @write() }
+  if not has_everything or @has_unsynced_save { @write() }
 }
 
 fn SaveFile.progress_in_file(self) -> Progress? {
-  if @locked is some(file) and has_name(file, @path) { return read_game(file).1 }
-  read_progress(@path)
+  if still_at(@locked, @path) is some(file) { read_game(file).1 } else { read_progress(@path) }
 }
 
 // Whatever fails, the file is whole. It holds either what it did before or all of the progress.
 fn SaveFile.write(edit self) {
   if is_folder_name(@path) { fail io.error(@path, :is_folder) }
   overwrite = @reclaim()
-
-  // A link stays a link.
-  target = file_details.resolve_link(@path)
-  name = target.name() else fail io.error(@path, :is_folder)
-  folder = match FileInfo.open_parent(target, :manage) {
-    :ok(handle) => handle
-    :failed(reason) => fail io.error(@path, reason)
-  }
-
-  draft = match Disk.draft(folder, name.bytes, overwrite, none) {
-    :ok(handle) => io.File.of(handle, @path.display())
-    :failed(reason) => fail io.error(@path, reason)
-  }
-
+  draft = Draft.beside(@path, overwrite)
   contents = @progress.encode()
-  {
-    fill(draft, contents)
-
-    // A sync can take seconds, in which the file may have changed.
-    _ = @reclaim()
+  published = {
+    draft.fill(contents)
+    _ = @reclaim()  // Filling can take seconds, in which the file may have changed.
+    draft.publish()
   } catch e {
-    _ = Disk.unlink(draft.handle)
+    draft.discard()
     fail e
   }
 
-  outcome = Disk.publish(draft.handle, even_if_canceled: true, stays_open: true)
-  if outcome is :failed(reason) and reason is not :other {
-    _ = Disk.unlink(draft.handle)
-    fail io.error(@path, reason)
-  }
-
-  // After any other failure the draft may have the name, but might lose it in a power cut.
-  @unconfirmed = contents
-  if outcome is not :done { fail io.error(@path, :other) }
-  (@locked, @contents) = (draft, contents)
-  io.sync_parent(target)
-  @unconfirmed = none
+  @settle(draft, contents, published)
 }
 
-fn fill(draft: io.File, contents: [u8]) {
-  draft.lock(0s)
-  draft.add(contents)
-  draft.sync()
+// The end of a save, from when the draft may have the name. It succeeds once that name is synced.
+fn SaveFile.settle(edit self, take draft: Draft, take contents: List<u8>, published: Published) {
+  @has_unsynced_save = true
+  if published is :maybe {
+    @own_contents.maybe_written = contents
+    fail io.error(@path, :other)
+  }
+
+  target = copy draft.target
+  @locked = draft.into_file()
+  @own_contents = OwnContents { known: contents }
+  io.sync_parent(target)
+  @has_unsynced_save = false
 }
 
 // Says what a save may replace. The locked file may have gone, as when a disk is taken out and put
 // back, and another game may have saved there meanwhile. And a program such as cp ignores the lock,
 // so even the same file may have other contents. Those mustn't be lost.
 fn SaveFile.reclaim(edit self) -> Overwrite {
-  if @locked is some(file) and has_name(file, @path) {
-    @contents = @recognize(file)
+  if still_at(@locked, @path) is some(file) {
+    @own_contents.recognize(file)
   } else {
     found = lock(@path) else return :nothing
-    @contents = @recognize(found)
+    @own_contents.recognize(found)
     @locked = found
   }
 
   :writable
 }
 
-// Returns the file's contents, and fails unless they're this game's own.
-fn SaveFile.recognize(self, file: io.File) -> List<u8> {
-  if @contents is some(known) and holds(file, known) { return known }
-  if @unconfirmed is some(known) and holds(file, known) { return known }
-  fail io.error(@path, :changed)
+// Notes which of the two the file holds, and fails if it holds neither.
+fn OwnContents.recognize(edit self, file: io.File) {
+  if holds(file, @known) { return }
+  if not holds(file, @maybe_written) { fail file.error(:changed) }
+  @known = @maybe_written
 }
 
-// Another program's file may be too large to read whole.
-fn holds(file: io.File, contents: [u8]) -> Bool {
-  file.size() == contents.size and file.read_all() == contents
+// The size comes first, since another program's file may be too large to read whole.
+fn holds(file: io.File, contents: List<u8>?) -> Bool {
+  contents is some(bytes) and file.size() == bytes.size and file.read_all() == bytes
 }

@@ -157,3 +157,22 @@ test "nothing is made through a link to a folder's name that turns up during pla
   expect file.save(1, course_at(2)) fails io.Error { reason: :is_folder, .. }
   expect io.list_names(".") == ["game"]
 }
+
+test "after a save that may have worked, either its contents or the earlier ones are replaced" {
+  var file = game_in("game")
+  Disk.publish.answer_next(each(:failed(:other), :timed_out))
+  expect file.save(1, course_at(3)) fails io.Error { path: "game", reason: :other, .. }
+  if each(true, false) { io.save("game", file.progress.encode()) }
+  file.save(1, course_at(4))
+  expect saved_number("game") == 4
+}
+
+test "leaving makes sure of a save that may have worked, though the file has everything" {
+  var file = game_in("game")
+  Disk.publish.answer_next(:failed(:other))
+  expect file.save(1, course_at(3)) fails io.Error { reason: :other, .. }
+  io.save("game", file.progress.encode(), durable: false)
+  file.finish(1, course_at(3))
+  Disk.restart(each(0..10))
+  expect saved_number("game") == 3
+}
