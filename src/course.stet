@@ -37,3 +37,5 @@ pub fn Course.keep(edit self, number: PuzzleNumber, work: Work) {
 }
 
 pub fn Course.total_stars(self) -> Int { @played.values().sum(work => work.stars) }
+
+pub fn Course.total_in_words(self) -> Text { @total_stars().with_noun("star", "stars") }

@@ -5,7 +5,6 @@ import cli
 import io
 import screen_io { ScreenIo }
 import settings
-import shlex
 import tasks
 import terminal
 import unix { SignalKind }
@@ -13,28 +12,11 @@ import extra/term_ui as ui
 import server/mailbox
 import ./app { App }
 import ./course { Course }
-import ./lesson { PuzzleNumber }
+import ./options { Options }
 import ./progress { Progress }
 import ./save_file { NotASavedGame, SaveFile, is_folder_name, may_be_in_use, read_progress }
 import ./view
 import ./window { Window }
-
-// Invent the Missing Piece: a shogi puzzle. With no options, it carries on where you left off.
-// In the game, ? shows the keys, such as b for your best table and r for your record.
-data Options {
-  seed: Int?,             // open the course with this seed
-  puzzle: PuzzleNumber?,  // open puzzle N of the course
-  new: Bool,              // start a new course, and keep the others
-  save: cli.File?,        // keep progress in FILE, and not in ~/.missing-piece
-  no_save: Bool,          // read and write nothing
-  list: Bool,             // print the saved courses, and don't play
-}
-  where not new or seed is none, "--new can't be used with --seed",
-    not no_save or save is none, "--save can't be used with --no-save",
-    not list or (seed is none and puzzle is none and not new and not no_save),
-    "--list can't be used with any option but --save"
-
-Options is cli.Cli { save as "--save FILE" }
 
 // Why the game doesn't start.
 type Refusal =
@@ -55,9 +37,6 @@ Refusal is Shown {
     }
   }
 }
-
-// A fresh seed is short enough to pass on to a friend.
-const fresh_seeds = 1_000_000
 
 // How long the program has to finish after a signal such as SIGTERM.
 const time_to_stop = 5s
@@ -125,18 +104,8 @@ fn list_courses(options: Options) {
   for seed in seeds {
     course = progress.course_of(seed)
     note = if progress.last_seed == seed { " (last played)" } else { "" }
-    Console.print("seed {seed}: {stars_in(course)}, puzzle {course.open_number}{note}")
+    Console.print("seed {seed}: {course.total_in_words()}, puzzle {course.open_number}{note}")
   }
-}
-
-fn stars_in(course: Course) -> Text { course.total_stars().with_noun("star", "stars") }
-
-fn open_course(options: Options, progress: Progress) -> App {
-  last_seed = if options.new { none } else { progress.last_seed }
-  seed = options.seed else last_seed else progress.unplayed_seed(Random.below(fresh_seeds))
-  var course = progress.course_of(seed)
-  if options.puzzle is some(number) { course.open_number = number }
-  App.new(seed, course)
 }
 
 // If there was no file to lock, this settles which of two games gets it. Any other failure is left
@@ -162,18 +131,9 @@ fn finish(edit file: SaveFile?, seed: Int, course: Course?) -> io.Error? {
   none
 }
 
-fn parting_line(options: Options, app: App) -> Text {
-  file_option = if options.save is some(file) {
-    // A name that begins with a dash would be taken for an option.
-    "--save{if file.text().starts_with("-") { "=" } else { " " }}{shlex.quote(file.text())} "
-  } else if options.no_save {
-    "--no-save "
-  } else {
-    ""
-  }
-
-  place = "--seed {app.seed} --puzzle {app.wanted_number}"
-  "You earned {stars_in(app.course())}. To carry on, run with {file_option}{place}"
+fn parting_line(options: Options, seed: Int, course: Course) -> Text {
+  arguments = options.to_carry_on(seed, course.open_number)
+  "You earned {course.total_in_words()}. To carry on, run with {arguments}"
 }
 
 fn main() -> u8 {
@@ -184,7 +144,8 @@ fn main() -> u8 {
   }
 
   var file = open_save_file(options) catch e { return io.report(1, "missing-piece: {e}") }
-  var window = Window.new(open_course(options, file?.progress else Progress.new()))
+  (seed, course) = options.choose_course(file?.progress else Progress.new())
+  var window = Window.new(App.new(seed, course))
   (ending, signal) = run_on_screen(edit window, edit file) catch e {
     return match e {
       Refusal(refusal) => io.report(1, "missing-piece: {refusal}")
@@ -194,7 +155,7 @@ fn main() -> u8 {
 
   app = window.app
   failure = finish(edit file, app.seed, window.played_course())
-  Console.print(parting_line(options, app))
+  Console.print(parting_line(options, seed, app.course()))
   if failure is some(cause) { return io.report(1, "missing-piece: Not saved: {cause}") }
 
   // If a signal stopped the program, it exits by that signal once main has returned.
