@@ -1,5 +1,5 @@
 // The player's work on one puzzle.
-import ./course { Work }
+import ./course { Work, max_stars }
 import ./example { fits }
 import ./movement { Cell, Movement, cell_count }
 import ./puzzle { Puzzle }
@@ -82,10 +82,7 @@ pub fn Attempt.work(self) -> Work {
 // file can't give a star to one that doesn't solve the puzzle.
 pub fn Attempt.resume(take puzzle: Puzzle, work: Work) -> Attempt {
   var attempt = Attempt.new(puzzle)
-  if work.best is some(best) { attempt.change_to(best) }
-
-  // A best table that came with help has one star, even at par.
-  attempt.stars = min(attempt.stars, work.stars)
+  if work.best is some(best) { attempt.change_to(best, :saved_best(work.stars)) }
   attempt.has_had_hint = work.has_had_hint
   attempt.change_to(work.guess)
   attempt.history.clear()
@@ -108,10 +105,24 @@ pub fn Attempt.is_solved(self) -> Bool {
 
 pub fn Attempt.is_at_par(self) -> Bool { @is_solved() and @guess.mark_count() <= @puzzle.par() }
 
-// One star for solving it, and one more for reaching par without a hint.
-fn Attempt.stars_for(self, guess: Movement) -> Size {
+// Where a table comes from. A best table from an earlier run comes with the stars that it had.
+type Origin = player | teacher | saved_best(EarnedStars)
+type EarnedStars = Int where 1 <= it <= max_stars
+
+// What an edit earns: one star for a solution, and two for one at par that had no help. Help is a
+// hint, or a look at the teacher's table, since that's at par and the player could simply copy it.
+fn Attempt.stars_for(self, guess: Movement, origin: Origin) -> Size {
   if not fits(@puzzle.examples, guess) { return 0 }
-  if guess.mark_count() <= @puzzle.par() and not @has_had_hint { 2 } else { 1 }
+  if guess.mark_count() > @puzzle.par() { return 1 }
+
+  // No field notes an earlier look. It shows in what it left: a best table at par, with one star.
+  has_looked = @stars == 1 and @best is some(kept) and kept.mark_count() <= @puzzle.par()
+  if @has_had_hint or has_looked { return 1 }
+  match origin {
+    :player => 2
+    :teacher => 1
+    :saved_best(stars) => stars
+  }
 }
 
 pub fn Attempt.cycle_mark(edit self, cell: Cell) {
@@ -152,10 +163,7 @@ pub fn Attempt.show_answer(edit self) {
   // It's one edit, or none if the table stays as it was.
   claim @history == if @guess == old @guess { old @history } else { old @history + [old @guess] }
 
-  if @stars == 0 { return }
-  stars_before = @stars
-  @change_to(@puzzle.answer)
-  @stars = stars_before
+  if @stars > 0 { @change_to(@puzzle.answer, :teacher) }
 }
 
 pub fn Attempt.undo(edit self) {
@@ -200,17 +208,12 @@ pub fn Attempt.take_hint(edit self) -> Cell? {
 }
 
 // Every edit goes through here. One that changes nothing leaves nothing to undo.
-fn Attempt.change_to(edit self, guess: Movement) {
+fn Attempt.change_to(edit self, guess: Movement, origin: Origin = :player) {
   if guess == @guess { return }
-  earned = @stars_for(guess)
+  earned = @stars_for(guess, origin)
+  @stars = max(@stars, earned)
   is_smaller = if @best is some(kept) { guess.mark_count() < kept.mark_count() } else { true }
-
-  // Only a new best earns stars. Nothing beats the teacher's table, so copying it earns none.
-  if earned > 0 and is_smaller {
-    @best = guess
-    @stars = max(@stars, earned)
-  }
-
+  if earned > 0 and is_smaller { @best = guess }
   @history.push(@guess)
   @guess = guess
 }
