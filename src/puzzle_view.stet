@@ -13,9 +13,9 @@ const boards_per_row = 3
 const key_summary = "arrows move  space mark  u undo  t hint  tab board  n/p puzzle  ? help  q quit"
 
 pub fn draw(edit page: Frame, app: App, is_saved: Bool) {
-  puzzle = app.attempt.puzzle
-  guess = app.attempt.guess
-  place = "Puzzle {app.number}: {puzzle.lesson.title}"
+  puzzle = app.attempt().puzzle
+  guess = app.attempt().guess
+  place = "Puzzle {app.number()}: {puzzle.lesson.title}"
   total = app.course().total_stars()
   score_view.draw_top_line(edit page, "Invent the Missing Piece", place, total, is_saved)
 
@@ -28,7 +28,7 @@ pub fn draw(edit page: Frame, app: App, is_saved: Bool) {
     "{guess.mark_count().with_noun("mark", "marks")}, par {puzzle.par()}",
     palette.plain,
   )
-  score_view.draw_stars(edit page, 14, 2, app.attempt.stars)
+  score_view.draw_stars(edit page, 14, 2, app.attempt().stars)
   draw_legend(edit page, 1, 11)
 
   focus = app.board_in_focus()
@@ -41,7 +41,7 @@ pub fn draw(edit page: Frame, app: App, is_saved: Bool) {
 
   page.put(1, 20, "Board {focus + 1}:", palette.heading)
   page.put(10, 20, teacher.explain(puzzle.examples[focus].board, guess), palette.plain)
-  draw_comment(edit page, 21, app.attempt)
+  draw_comment(edit page, 21, app.attempt())
   page.put(1, 23, key_summary, palette.muted)
 }
 

@@ -66,18 +66,18 @@ fn press(edit app: App, page: Page, key: Key) -> Bool {
 
 fn press_on_puzzle(edit app: App, key: Key) -> Bool {
   // A key that's typed straight after n or p is meant for the new puzzle.
-  app.open_wanted_puzzle()
+  app.set_puzzle()
   match key {
     :left | :char('h') => app.move_cursor(-1, 0)
     :right | :char('l') => app.move_cursor(1, 0)
     :up | :char('k') => app.move_cursor(0, 1)
     :down | :char('j') => app.move_cursor(0, -1)
-    :char(' ') | :enter => app.attempt.cycle_mark(app.cursor)
-    :char('x') | :backspace | :delete => app.attempt.erase_mark(app.cursor)
-    :char('c') => app.attempt.clear()
-    :char('u') => app.attempt.undo()
-    :char('b') => app.attempt.restore_best()
-    :char('a') => app.attempt.show_answer()
+    :char(' ') | :enter => app.attempt().cycle_mark(app.cursor)
+    :char('x') | :backspace | :delete => app.attempt().erase_mark(app.cursor)
+    :char('c') => app.attempt().clear()
+    :char('u') => app.attempt().undo()
+    :char('b') => app.attempt().restore_best()
+    :char('a') => app.attempt().show_answer()
     :char('t') => app.take_hint()
     :tab => app.pick_next_board()
     :char(digit) if digit is '1'..='9' => app.pick_board(Int(digit) - '1')

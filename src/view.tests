@@ -314,8 +314,9 @@ test "after any keys, the ticks on the screen are the plain model's" (presses: L
     app = window.app
     if app.is_help_open { continue }
 
-    examples = app.attempt.puzzle.examples
-    right = examples.count(each => model.verdict(each.board, app.attempt.guess) == each.label.name)
+    examples = app.attempt().puzzle.examples
+    right =
+      examples.count(each => model.verdict(each.board, app.attempt().guess) == each.label.name)
     expect frame.text().count("✓") == right
     expect frame.text().contains("Solved") == (right == examples.size)
   }

@@ -31,7 +31,7 @@ pub fn Window.begin(edit self, save: fn(Course) -> Bool) {
 pub fn Window.catch_up(edit self, save: fn(Course) -> Bool) {
   @is_behind = false
   shown = @shown else return
-  @app.open_wanted_puzzle()
+  @app.set_puzzle()
   if not @is_saved or @app.course() != shown.course() { @is_saved = save(@app.course()) }
   @shown = Frozen.of(@app)
 }
