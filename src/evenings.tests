@@ -12,16 +12,11 @@ import ./main
 import ./meddling { Meddling, copy_over }
 import ./movement { Movement }
 import ./progress { Progress }
+import ./samples { one_step, slide_and_step, solution, three_steps, two_steps }
 import ./screen { Screen }
 
 const home_file = "/home/ann/.missing-piece"
 const leave_full_screen = "\x1b[?1049l"
-
-// From where the cursor starts, these mark steps forward and back-right, and then go back there.
-// That solves the first puzzle of seed 1 at par.
-const two_steps = " jjl kkh"
-const one_step = Movement.from_picture("..... ..s.. ..... ..... .....")
-const solution = Movement.from_picture("..... ..s.. ..... ...s. .....")
 
 fn at_home(story: fn()) {
   files: [(Str, [u8])] = [("/home/ann/.profile", ""), ("dir/other", "")]
@@ -58,11 +53,9 @@ fn quit(game: HostProcess) -> Text {
 }
 
 fn expect_puzzle(shown: Screen, number: Int, guess: Movement, total: Int) {
-  expect shown.words_at(30, 0, 30).starts_with("Puzzle {number}:") and shown.guess() == guess
-  expect shown.words_at(70, 0, 10) == "★ {total}"
+  expect shown.place().starts_with("Puzzle {number}:") and shown.guess() == guess
+  expect shown.total() == "★ {total}"
 }
-
-fn stars(shown: Screen) -> Text { shown.text_at(14, 2, 2) }
 
 // Checks that the game exits with 1 and says this, without taking over the screen.
 fn expect_refusal(arguments: Str, message: Str) {
@@ -84,7 +77,7 @@ test "with no options, the last course carries on, with nothing to undo" with sc
     expect_puzzle(screen(game), 2, one_step, total: 2)
     expect_puzzle(press(game, "u"), 2, one_step, total: 2)
     expect_puzzle(press(game, "p"), 1, solution, total: 2)
-    expect stars(screen(game)) == "★★"
+    expect screen(game).stars() == "★★"
   })
 }
 
@@ -92,7 +85,7 @@ test "the best table is kept apart from the marks" with scenarios {
   at_home(() => {
     first = start("--seed 1")
     expect_puzzle(press(first, "b"), 1, Movement.blank(), total: 0)
-    expect press(first, " jl j r").record_rows() == ["▸ 1 First steps ★☆ 3 2"]
+    expect press(first, "{three_steps}r").record_rows() == ["▸ 1 First steps ★☆ 3 2"]
     expect press(first, "rkxr").record_rows() == ["▸ 1 First steps ★★ 2 2"]
     _ = press(first, "rkh c")
     _ = quit(first)
@@ -104,17 +97,15 @@ test "the best table is kept apart from the marks" with scenarios {
   })
 }
 
-const slide_and_step = Movement.from_picture("..... ..S.. ..... ...s. .....")
-
 // Earns two stars with another piece than the teacher's, looks at that one, and opens the record.
 fn compare_answers() -> HostProcess {
   game = start("--seed 1")
   solved = press(game, "  jjl ")
-  expect solved.guess() == slide_and_step and stars(solved) == "★★"
+  expect solved.guess() == slide_and_step and solved.stars() == "★★"
   expect solved.comment().contains("Press a to see it")
 
   shown = press(game, "a")
-  expect shown.guess() == solution and shown.cursor() == solved.cursor() and stars(shown) == "★★"
+  expect shown.guess() == solution and shown.cursor() == solved.cursor() and shown.stars() == "★★"
   expect press(game, "r").record_rows() == ["▸ 1 First steps ★★ 2 2"]
   game
 }
@@ -177,7 +168,7 @@ test "a does nothing on the record, and only closes the help" with scenarios {
 test "one star is still one after a look, however the game is stopped" with scenarios {
   at_home(() => {
     first = start("--seed 1")
-    expect_puzzle(press(first, " jl j a"), 1, solution, total: 1)
+    expect_puzzle(press(first, "{three_steps}a"), 1, solution, total: 1)
     if each(true, false) { _ = quit(first) } else { first.signal(:kill) }
 
     game = start("")
@@ -197,7 +188,7 @@ test "each course keeps its own place and total" with scenarios {
 
     fresh = start("--new")
     expect_puzzle(screen(fresh), 1, Movement.blank(), total: 0)
-    expect press(fresh, "r").words_at(30, 0, 30) is not "Seed 1" | "Seed 2"
+    expect press(fresh, "r").place() is not "Seed 1" | "Seed 2"
     _ = quit(fresh)
     expect_puzzle(screen(start("--seed 1")), 2, one_step, total: 2)
   })
@@ -297,7 +288,7 @@ test "a hint that was undone still counts, however the game is stopped" with sce
     wait(1s)
 
     game = start("")
-    expect stars(press(game, two_steps)) == "★☆"
+    expect press(game, two_steps).stars() == "★☆"
     expect press(game, "r").record_rows() == ["▸ 1 First steps ★☆ 2 2 hint"]
   })
 }
@@ -319,9 +310,9 @@ test "whatever fails, what was shown as saved is there the next time" with scena
     if first.exit_code() is none { first.signal(:kill) }
 
     game = start("--seed 2")
-    if not says_not_saved(last_seen) {
+    if not last_seen.says_not_saved() {
       expect screen(game).guess().mark_count() >= last_seen.guess().mark_count()
-      if stars(last_seen) == "★☆" { expect stars(screen(game)) == "★☆" }
+      if last_seen.stars() == "★☆" { expect screen(game).stars() == "★☆" }
       if last_seen.guess() != Movement.blank() {
         expect press(game, "r").record_rows()[0].ends_with("hint")
       }
@@ -332,15 +323,13 @@ test "whatever fails, what was shown as saved is there the next time" with scena
   })
 }
 
-fn says_not_saved(shown: Screen) -> Bool { shown.words_at(0, 0, 80).contains("Not saved") }
-
 // Earns two stars that can't be saved.
 fn play_until_saving_fails() -> HostProcess {
   game = start("--save dir/game --seed 1")
-  expect not says_not_saved(press(game, " "))
+  expect not press(game, " ").says_not_saved()
   set_disk_fault(each(:full, :error))
   shown = press(game, "jjl ")
-  expect stars(shown) == "★★" and says_not_saved(shown)
+  expect shown.stars() == "★★" and shown.says_not_saved()
   game
 }
 
@@ -348,7 +337,7 @@ test "play goes on while saving fails, and the next save that works keeps it all
   at_home(() => {
     game = play_until_saving_fails()
     set_disk_fault(:ok)
-    expect not says_not_saved(press(game, "n"))
+    expect not press(game, "n").says_not_saved()
     _ = quit(game)
     expect_puzzle(screen(start("--save dir/game")), 2, Movement.blank(), total: 2)
   })
@@ -358,7 +347,7 @@ test "a save that failed is tried again without a key" with scenarios {
   at_home(() => {
     game = play_until_saving_fails()
     set_disk_fault(:ok)
-    expect becomes_true(2s, () => not says_not_saved(screen(game)))
+    expect becomes_true(2s, () => not screen(game).says_not_saved())
     game.signal(:kill)
     expect_puzzle(screen(start("--save dir/game")), 1, solution, total: 2)
   })
@@ -379,14 +368,14 @@ test "leaving is a success if saving broke only after the last change" with scen
     game = start("--seed 1")
     _ = press(game, "t")
     set_disk_fault(:error, optional: true)
-    expect not says_not_saved(press(game, "hjr"))
+    expect not press(game, "hjr").says_not_saved()
     _ = quit(game)
   })
 }
 
 test "a file in a missing folder is played without saving" with scenarios {
   at_home(() => {
-    expect says_not_saved(screen(start("--save nowhere/game --seed 1")))
+    expect screen(start("--save nowhere/game --seed 1")).says_not_saved()
   })
 }
 
@@ -402,8 +391,7 @@ test "on a slow disk, the screen keeps up with a held key" with scenarios {
     }
 
     game.type_text("r")
-    expect seen.size > 1
-      and becomes_true(500ms, () => screen(game).words_at(0, 0, 30) == "Your record")
+    expect seen.size > 1 and becomes_true(500ms, () => screen(game).title() == "Your record")
     expect press(game, "r").guess() == one_step
   })
 }
@@ -414,7 +402,7 @@ fn saved_bytes() -> List<u8> { read_file_bytes(home_file) else panic("there's no
 
 fn solve_first_puzzle() -> HostProcess {
   game = start("--seed 1")
-  expect stars(press(game, two_steps)) == "★★"
+  expect press(game, two_steps).stars() == "★★"
   game
 }
 
@@ -431,7 +419,7 @@ test "a backup that's restored during play is left alone" with scenarios {
 
     game = start("--seed 2")
     copy_over(home_path(), backup)
-    expect says_not_saved(press(game, " "))
+    expect press(game, " ").says_not_saved()
     game.type_text("q")
     expect_unsaved_exit(game)
     expect saved_bytes() == backup
@@ -445,15 +433,15 @@ test "saving stops while the file has other contents, and only then" with scenar
     _ = press(game, " ")
     copy_over(home_path(), saved_bytes())
     solved = press(game, "jjl ")
-    expect stars(solved) == "★★" and not says_not_saved(solved)
+    expect solved.stars() == "★★" and not solved.says_not_saved()
 
     for contents in ["hello", ""] {
       copy_over(home_path(), contents)
-      expect says_not_saved(press(game, "n")) and read_file(home_file) == contents
+      expect press(game, "n").says_not_saved() and read_file(home_file) == contents
     }
 
     remove_file(home_file)
-    expect not says_not_saved(press(game, "p"))
+    expect not press(game, "p").says_not_saved()
     _ = quit(game)
     expect_puzzle(screen(start("")), 2, Movement.blank(), total: 2)
   })
@@ -469,7 +457,7 @@ test "what's put in the file's place in the middle of a slow save is left alone"
     meddling: Meddling = each(:copy_over(:another_game), :move_over(:another_game))
     contents = meddling.apply(home_path(), versions)
     wait(5s)
-    expect read_file_bytes(home_file) == contents and says_not_saved(press(game, "n"))
+    expect read_file_bytes(home_file) == contents and press(game, "n").says_not_saved()
     expect io.list_names("/home/ann") == [".missing-piece", ".profile"]
   })
 }
@@ -555,7 +543,7 @@ test "a game leaves with all of its work in the file, or says that it couldn't" 
     if meddlings.0 is some(meddling) { _ = meddling.apply(home_path(), versions) }
     if is_disk_broken { set_disk_fault(:error, optional: true) }
     for _ in 0..presses {
-      if not says_not_saved(press(game, " ")) { versions.push(saved_bytes()) }
+      if not press(game, " ").says_not_saved() { versions.push(saved_bytes()) }
     }
 
     if meddlings.1 is some(meddling) and not is_disk_broken {
@@ -596,7 +584,7 @@ test "--list gives each course, and doesn't disturb a game that's open" with sce
       "seed 10: 0 stars, puzzle 1",
     ]
 
-    expect saved_bytes() == before and not says_not_saved(press(game, "n"))
+    expect saved_bytes() == before and not press(game, "n").says_not_saved()
     expect listing()[1] == "seed 9: 1 star, puzzle 4 (last played)"
     expect_refusal("", "is in use")
   })
@@ -674,11 +662,11 @@ test "any --save name is either saved every time or never written to" with scena
       expect name is not "dir/new" | "dir/game" | "dir/to_file" | "dir/folder/x"
       expect exit_code == 1 and output.contains(name) and not output.contains("in use")
       expect not output.contains("\x1b") and folder_contents() == before
-    } else if says_not_saved(screen(game)) {
-      expect not name.ends_with("/") and says_not_saved(press(game, two_steps))
+    } else if screen(game).says_not_saved() {
+      expect not name.ends_with("/") and press(game, two_steps).says_not_saved()
       expect folder_contents() == before
     } else {
-      expect not says_not_saved(press(game, two_steps))
+      expect not press(game, two_steps).says_not_saved()
       _ = quit(game)
       expect_puzzle(screen(start("--save {name}")), 1, solution, total: 2)
     }
@@ -811,9 +799,9 @@ test "leaving makes a link's removed file again, and keeps the link" with scenar
 test "once a missing folder is made, the file is saved and locked without a key" with scenarios {
   at_home(() => {
     game = start("--save later/game --seed 1")
-    expect says_not_saved(press(game, two_steps))
+    expect press(game, two_steps).says_not_saved()
     io.make_folders("later")
-    expect becomes_true(2s, () => not says_not_saved(screen(game)))
+    expect becomes_true(2s, () => not screen(game).says_not_saved())
     expect listing("--save later/game") == ["seed 1: 2 stars, puzzle 1 (last played)"]
     expect_refusal("--save later/game", "is in use")
     _ = quit(game)
@@ -839,6 +827,6 @@ test "a backup is harmless after an edit that was undone" with scenarios {
     backup = saved_bytes()
     for key in ["c", "u"] { _ = press(game, key) }
     copy_over(home_path(), backup)
-    expect not says_not_saved(press(game, " "))
+    expect not press(game, " ").says_not_saved()
   })
 }

@@ -1,13 +1,8 @@
 import system { FakeDisk }
 import ./meddling { Meddling }
+import ./samples { course_at }
 
 with Fs, Disk, FileInfo, FileControl = FakeDisk.new()
-
-fn course_at(number: Int) -> Course {
-  var course = Course.new()
-  course.open_number = number
-  course
-}
 
 // A game that has saved seed 1 at puzzle 2.
 fn game_in(path: Path) -> SaveFile {

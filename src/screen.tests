@@ -1,4 +1,4 @@
-// Reads the puzzle page back, as a player would. It calls none of the code that draws it.
+// Reads a page back, as a player would. It calls none of the code that draws it.
 import extra/tui { Frame }
 import ./board { Board }
 import ./diagrams { board_of }
@@ -16,7 +16,7 @@ pub fn Screen.new(frame: Frame) -> Screen {
   Screen { rows, underlines }
 }
 
-pub fn Screen.text_at(self, column: Int, row: Int, width: Int = 1) -> Text {
+fn Screen.text_at(self, column: Int, row: Int, width: Int = 1) -> Text {
   @rows[row][column..column + width].map(symbol => "{symbol}").join("")
 }
 
@@ -24,6 +24,21 @@ pub fn Screen.text_at(self, column: Int, row: Int, width: Int = 1) -> Text {
 pub fn Screen.words_at(self, column: Int, row: Int, width: Int) -> Text {
   "{@text_at(column, row, width).trim()}"
 }
+
+pub fn Screen.top_line(self) -> Text { @words_at(0, 0, 80) }
+pub fn Screen.says_not_saved(self) -> Bool { @top_line().contains("Not saved") }
+pub fn Screen.title(self) -> Text { @words_at(0, 0, 30) }
+
+// Such as "Puzzle 3: Slides", or on the record "Seed 1".
+pub fn Screen.place(self) -> Text { @words_at(30, 0, 30) }
+
+// Such as "★ 2". It's all the rest of the top line, so a warning there would be part of it.
+pub fn Screen.total(self) -> Text { @words_at(60, 0, 20) }
+
+// The open puzzle's, such as "★☆".
+pub fn Screen.stars(self) -> Text { @text_at(14, 2, 2) }
+pub fn Screen.marks_and_par(self) -> Text { @words_at(0, 9, 20) }
+pub fn Screen.legend(self) -> List<Text> { List.filled_by(8, row => @words_at(1, 11 + row, 19)) }
 
 // The three characters of each cell in a grid of five by five, in reading order.
 fn Screen.grid_at(self, left: Int, top: Int) -> List<List<Char>> {

@@ -7,13 +7,10 @@ import ./movement
 import ./player { Player, mark_count }
 import ./playing { model_accepts, wasteful_answer }
 import ./puzzle { Puzzle }
+import ./samples { course_at, three_steps }
 import ./screen { Screen, modeled_board }
 
-fn window_at(seed: Int, number: Int) -> Window {
-  var course = Course.new()
-  course.open_number = number
-  Window.new(App.new(seed, course))
-}
+fn window_at(seed: Int, number: Int) -> Window { Window.new(App.new(seed, course_at(number))) }
 
 fn render(edit session: ui.Session, edit window: Window, can_save: Bool = true) -> Frame {
   session.render((edit provider) => with ui.View = edit provider {
@@ -101,7 +98,7 @@ test "a hint isn't spent while the terminal is too small to show it" {
   _ = game.resize((79, 24))
   _ = game.press("t")
   expect game.resize((80, 24)).guess() == movement.Movement.blank()
-  expect game.press("khh" + keys_for(Puzzle.generate(1, 1).answer)).text_at(14, 2, 2) == "★★"
+  expect game.press("khh" + keys_for(Puzzle.generate(1, 1).answer)).stars() == "★★"
 }
 
 test "every board is on the screen" {
@@ -166,7 +163,7 @@ test "the cursor points from every unknown piece, and from the king's the other 
 
 test "the legend says what each sign means" {
   shown = Game.new(1, 1).press("")
-  expect List.filled_by(8, row => shown.words_at(1, 11 + row, 19)) == [
+  expect shown.legend() == [
     "● step   ↑ slide",
     "◆ jump",
     "▲ yours  ▽ king's",
@@ -220,10 +217,6 @@ test "c clears the table, and can be undone" {
   expect screen_after(" h c") == screen_after("h")
   expect screen_after(" h ccxu") == screen_after(" h ")
 }
-
-// From where the cursor starts, these mark steps forward, right and back-right, which solves the
-// first puzzle with a mark to spare.
-const three_steps = " jl j "
 
 test "b does nothing until the puzzle has been solved" {
   expect screen_after("b") == screen_after("") and screen_after(" bu") == screen_after("")
@@ -331,10 +324,10 @@ fn expect_page(shown: Screen, modeled: Player) {
 
   marks = mark_count(page.guess())
   par = mark_count(page.puzzle.answer)
-  expect shown.words_at(30, 0, 30) == "Puzzle {modeled.number}: {page.puzzle.lesson.title}"
-  expect shown.words_at(60, 0, 20) == "★ {modeled.pages.values().sum(each => each.stars)}"
-  expect shown.text_at(14, 2, 2) == ["☆☆", "★☆", "★★"][page.stars]
-  expect shown.words_at(0, 9, 20) == "{marks.with_noun("mark", "marks")}, par {par}"
+  expect shown.place() == "Puzzle {modeled.number}: {page.puzzle.lesson.title}"
+  expect shown.total() == "★ {modeled.pages.values().sum(each => each.stars)}"
+  expect shown.stars() == ["☆☆", "★☆", "★★"][page.stars]
+  expect shown.marks_and_par() == "{marks.with_noun("mark", "marks")}, par {par}"
 
   comment = shown.comment()
   if not model_accepts(page.puzzle, page.guess()) {
@@ -349,14 +342,14 @@ fn expect_page(shown: Screen, modeled: Player) {
 }
 
 fn expect_screen(shown: Screen, modeled: Player) {
-  top_row = shown.words_at(0, 0, 30)
-  expect (top_row == "Make the terminal 80×24,") == modeled.is_terminal_small
+  title = shown.title()
+  expect (title == "Make the terminal 80×24,") == modeled.is_terminal_small
   if modeled.is_terminal_small { return }
-  expect (top_row == "How to play") == modeled.is_reading_help
-  expect (top_row == "Your record") == (modeled.selected is not none)
+  expect (title == "How to play") == modeled.is_reading_help
+  expect (title == "Your record") == (modeled.selected is not none)
   if modeled.selected is not none {
-    expect shown.words_at(30, 0, 30) == "Seed {modeled.seed}"
-    expect shown.words_at(60, 0, 20) == "★ {modeled.pages.values().sum(each => each.stars)}"
+    expect shown.place() == "Seed {modeled.seed}"
+    expect shown.total() == "★ {modeled.pages.values().sum(each => each.stars)}"
     expect shown.record_rows() == modeled.record_rows()
   } else if not modeled.is_reading_help {
     expect_page(shown, modeled)
@@ -454,12 +447,12 @@ test "through visits to the record, every page is the plain model's" {
 test "the record lists the puzzles that were played and the open one, and Enter opens one" {
   var game = Game.new(1, 1)
   shown = game.press(" jjl nntnnr")
-  expect shown.words_at(30, 0, 30) == "Seed 1" and shown.words_at(60, 0, 20) == "★ 2"
+  expect shown.place() == "Seed 1" and shown.total() == "★ 2"
   expect shown.record_rows() == ["1 First steps ★★ 2 2", "3 Slides ☆☆ - 3 hint", "▸ 5 Jumps ☆☆ - 4"]
   expect game.press("t ").record_rows() == shown.record_rows()
 
   opened = game.press("k\r")
-  expect opened.words_at(30, 0, 30) == "Puzzle 3: Slides"
+  expect opened.place() == "Puzzle 3: Slides"
   expect opened.guess() == movement.Movement.from_picture("..... .S... ..... ..... .....")
   expect game.press("r").record_rows() == ["1 First steps ★★ 2 2", "▸ 3 Slides ☆☆ - 3 hint"]
 }
@@ -494,7 +487,7 @@ test "a long record scrolls as needed, and stops at its ends" {
 
 test "the longest seed and puzzle number fit on the record" {
   shown = Game.new(Int.min_value(), Int.max_value()).press("tr")
-  expect shown.words_at(30, 0, 30) == "Seed {Int.min_value()}"
+  expect shown.place() == "Seed {Int.min_value()}"
   expect shown.record_rows() == ["▸ {Int.max_value()} Both sides ☆☆ - 6 hint"]
 }
 
@@ -584,7 +577,7 @@ test "after a save fails, the top line of every page says so, beside the place a
   session.send_keys(keys)
   _ = render(edit session, edit window)
   session.advance(1ms)
-  top_line = Screen.new(render(edit session, edit window, can_save: false)).words_at(0, 0, 80)
+  top_line = Screen.new(render(edit session, edit window, can_save: false)).top_line()
   expect top_line.contains("Not saved ") and top_line.contains(place)
   expect top_line.ends_with(if keys == "t?" { "go back" } else { " ★ 0" })
 }
