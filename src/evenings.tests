@@ -2,10 +2,9 @@
 import file_details
 import io
 import sim
-import extra/tui
 import server/scenarios {
-  CommandResult, HostProcess, becomes_true, read_file, read_file_bytes, run_command, start_command,
-  wait, set_disk_fault, power_loss, remove_file, write_file,
+  CommandResult, HostProcess, becomes_true, power_loss, read_file, read_file_bytes, remove_file,
+  run_command, set_disk_fault, start_command, wait, write_file,
 }
 import ./course { Course, Work }
 import ./main
@@ -13,66 +12,15 @@ import ./meddling { Meddling, copy_over }
 import ./movement { Movement }
 import ./progress { Progress }
 import ./samples { one_step, slide_and_step, solution, three_steps, two_steps }
-import ./screen { Screen }
-
-const home_file = "/home/ann/.missing-piece"
-const leave_full_screen = "\x1b[?1049l"
-
-fn at_home(story: fn()) {
-  files: [(Str, [u8])] = [("/home/ann/.profile", ""), ("dir/other", "")]
-  scenarios.run(main.main, autostart: false, settings: ["HOME=/home/ann"], files: files, story)
-}
-
-// The last page that the game drew, even if it has ended.
-fn screen(game: HostProcess) -> Screen {
-  var pane = tui.Pane.new(80, 24, 0)
-  output = game.terminal_output()
-  (drawn, _) = output.cut_text(leave_full_screen)
-  _ = pane.push(drawn.bytes)
-  Screen.new(pane.frame(0))
-}
-
-fn start(arguments: Str) -> HostProcess {
-  game = start_command(arguments, has_terminal: true)
-  expect becomes_true(2s, () => game.terminal_output().contains("MOVES"))
-  game
-}
-
-fn press(game: HostProcess, keys: Str) -> Screen {
-  game.type_text(keys)
-  wait(200ms)
-  screen(game)
-}
-
-// Returns the parting line.
-fn quit(game: HostProcess) -> Text {
-  game.type_text("q")
-  expect game.wait_for_exit(2s) == 0
-  (_, line) = game.stdout().cut_text("You earned")
-  "You earned{(line else panic("there's no parting line")).trim_end()}"
-}
-
-fn expect_puzzle(shown: Screen, number: Int, guess: Movement, total: Int) {
-  expect shown.place().starts_with("Puzzle {number}:") and shown.guess() == guess
-  expect shown.total() == "★ {total}"
-}
-
-// Checks that the game exits with 1 and says this, without taking over the screen.
-fn expect_refusal(arguments: Str, message: Str) {
-  game = start_command(arguments, has_terminal: true)
-  expect game.wait_for_exit(2s) == 1
-  expect game.terminal_output().contains(message) and not game.terminal_output().contains("\x1b")
-}
-
-fn play_first_evening() {
-  game = start("--seed 1")
-  _ = press(game, "{two_steps}n ")
-  expect quit(game) == "You earned 2 stars. To carry on, run with --seed 1 --puzzle 2"
+import ./whole_program/machine {
+  Leaving, at_home, expect_puzzle, expect_refusal, expect_unsaved_exit, home_file, leave, listing,
+  play_two_puzzles, press, quit, saved_bytes, screen, solve_first_puzzle, start, read_home_file,
+  remove_home_file, write_home_file,
 }
 
 test "with no options, the last course carries on, with nothing to undo" with scenarios {
   at_home(() => {
-    play_first_evening()
+    play_two_puzzles()
     game = start("")
     expect_puzzle(screen(game), 2, one_step, total: 2)
     expect_puzzle(press(game, "u"), 2, one_step, total: 2)
@@ -180,7 +128,7 @@ test "one star is still one after a look, however the game is stopped" with scen
 
 test "each course keeps its own place and total" with scenarios {
   at_home(() => {
-    play_first_evening()
+    play_two_puzzles()
     second = start("--seed 2")
     expect_puzzle(screen(second), 1, Movement.blank(), total: 0)
     _ = quit(second)
@@ -196,14 +144,14 @@ test "each course keeps its own place and total" with scenarios {
 
 test "--no-save and --save leave the usual file alone" with scenarios {
   at_home(() => {
-    play_first_evening()
-    before = read_file_bytes(home_file)
+    play_two_puzzles()
+    before = saved_bytes()
     for option in ["--no-save", "--save other"] {
       game = start("{option} --seed 1")
       expect_puzzle(screen(game), 1, Movement.blank(), total: 0)
       _ = press(game, "t")
       expect quit(game).ends_with("run with {option} --seed 1 --puzzle 1")
-      expect read_file_bytes(home_file) == before
+      expect saved_bytes() == before
     }
 
     expect read_file_bytes("other") is not none
@@ -222,7 +170,7 @@ test "the parting line's options carry on, whatever the file is called" with sce
 test "options that contradict each other are a usage error" with scenarios {
   at_home(() => {
     expect run_command(each("--new --seed 1", "--save other --no-save")).exit_code == 2
-    expect read_file_bytes(home_file) is none
+    expect read_home_file() is none
   })
 }
 
@@ -237,8 +185,8 @@ test "with no home folder, one of two options is needed" with scenarios {
 
 test "a file that isn't a whole saved game is named, and left alone" with scenarios {
   at_home(() => {
-    play_first_evening()
-    whole = read_file_bytes(home_file) else panic("nothing was saved")
+    play_two_puzzles()
+    whole = saved_bytes()
     for contents in [copy "hello".bytes, [], copy whole[..whole.size / 2]] {
       write_file("odd", contents)
       expect_refusal("--save odd", "\"odd\" is damaged, or isn't a saved game")
@@ -251,10 +199,10 @@ test "a file that isn't a whole saved game is named, and left alone" with scenar
 
 test "a file is in use until its game is killed, but no other file is" with scenarios {
   at_home(() => {
-    play_first_evening()
+    play_two_puzzles()
     first = start("")
     expect_refusal("", "is in use")
-    expect_refusal("--save {home_file}", "is in use")
+    expect_refusal("--save {home_file.display()}", "is in use")
     _ = quit(start("--save /home/ann/other"))
     _ = quit(start("--no-save"))
     first.signal(:kill)
@@ -299,7 +247,7 @@ test "whatever fails, what was shown as saved is there the next time" with scena
     var progress = Progress.new(), other = Course.new()
     other.keep(1, Work { guess: one_step, best: solution, stars: 2 })
     progress.keep(1, other)
-    write_file(home_file, progress.encode())
+    write_home_file(progress)
 
     first = start("--seed 2")
     simulate(() => {
@@ -318,8 +266,7 @@ test "whatever fails, what was shown as saved is there the next time" with scena
       }
     }
 
-    saved = read_file_bytes(home_file) else panic("the file has gone")
-    expect Progress.decode(saved)?.course_of(1) == other
+    expect Progress.decode(saved_bytes())?.course_of(1) == other
   })
 }
 
@@ -357,13 +304,12 @@ test "leaving while unsaved says so, and exits with 1" with scenarios {
   at_home(() => {
     game = play_until_saving_fails()
     if each(true, false) { game.type_text(each("q", "\x03")) } else { game.signal(:term) }
-    expect game.wait_for_exit(2s) == 1
-      and game.terminal_output().contains("missing-piece: Not saved")
+    expect_unsaved_exit(game)
     set_disk_fault(:ok)
   })
 }
 
-test "leaving is a success if saving broke only after the last change" with scenarios {
+test "leaving is a success on a broken disk, if the file still holds the work" with scenarios {
   at_home(() => {
     game = start("--seed 1")
     _ = press(game, "t")
@@ -396,29 +342,14 @@ test "on a slow disk, the screen keeps up with a held key" with scenarios {
   })
 }
 
-fn home_path() -> Path { "/home/ann/.missing-piece" }
-
-fn saved_bytes() -> List<u8> { read_file_bytes(home_file) else panic("there's no file") }
-
-fn solve_first_puzzle() -> HostProcess {
-  game = start("--seed 1")
-  expect press(game, two_steps).stars() == "★★"
-  game
-}
-
-fn expect_unsaved_exit(game: HostProcess) {
-  expect game.wait_for_exit(2s) == 1
-  expect game.terminal_output().contains("missing-piece: Not saved")
-}
-
 test "a backup that's restored during play is left alone" with scenarios {
   at_home(() => {
     _ = quit(solve_first_puzzle())
     backup = saved_bytes()
-    remove_file(home_file)
+    remove_home_file()
 
     game = start("--seed 2")
-    copy_over(home_path(), backup)
+    copy_over(home_file, backup)
     expect press(game, " ").says_not_saved()
     game.type_text("q")
     expect_unsaved_exit(game)
@@ -431,16 +362,16 @@ test "saving stops while the file has other contents, and only then" with scenar
   at_home(() => {
     game = start("--seed 1")
     _ = press(game, " ")
-    copy_over(home_path(), saved_bytes())
+    copy_over(home_file, saved_bytes())
     solved = press(game, "jjl ")
     expect solved.stars() == "★★" and not solved.says_not_saved()
 
     for contents in ["hello", ""] {
-      copy_over(home_path(), contents)
-      expect press(game, "n").says_not_saved() and read_file(home_file) == contents
+      copy_over(home_file, contents)
+      expect press(game, "n").says_not_saved() and saved_bytes() == contents
     }
 
-    remove_file(home_file)
+    remove_home_file()
     expect not press(game, "p").says_not_saved()
     _ = quit(game)
     expect_puzzle(screen(start("")), 2, Movement.blank(), total: 2)
@@ -455,9 +386,9 @@ test "what's put in the file's place in the middle of a slow save is left alone"
     game.type_text(" ")
     wait(each(100ms, 900ms, 1500ms))
     meddling: Meddling = each(:copy_over(:another_game), :move_over(:another_game))
-    contents = meddling.apply(home_path(), versions)
+    contents = meddling.apply(home_file, versions)
     wait(5s)
-    expect read_file_bytes(home_file) == contents and press(game, "n").says_not_saved()
+    expect read_home_file() == contents and press(game, "n").says_not_saved()
     expect io.list_names("/home/ann") == [".missing-piece", ".profile"]
   })
 }
@@ -465,7 +396,7 @@ test "what's put in the file's place in the middle of a slow save is left alone"
 test "leaving makes a removed file again" with scenarios {
   at_home(() => {
     game = solve_first_puzzle()
-    remove_file(home_file)
+    remove_home_file()
     (key, exit_code) = each(("q", 0), ("\x03", 130))
     game.type_text(key)
     expect game.wait_for_exit(2s) == exit_code
@@ -490,36 +421,16 @@ test "leaving says so if an older copy has taken the file's place" with scenario
     _ = press(game, " ")
     older = saved_bytes()
     _ = press(game, "jjl ")
-    if each(true, false) { io.save(home_path(), older) } else { copy_over(home_path(), older) }
+    if each(true, false) { io.save(home_file, older) } else { copy_over(home_file, older) }
     game.type_text("q")
     expect_unsaved_exit(game)
     expect saved_bytes() == older
   })
 }
 
-table Leaving  | exit_code: Int {
-  by_q         | 0
-  by_ctrl_c    | 130
-  by_hangup    | 129
-  by_interrupt | 130
-  by_quit      | 131
-  by_terminate | 143
-}
-
-fn leave(game: HostProcess, way: Leaving) {
-  match way {
-    :by_q => game.type_text("q")
-    :by_ctrl_c => game.type_text("\x03")
-    :by_hangup => game.signal(:hup)
-    :by_interrupt => game.signal(:int)
-    :by_quit => game.signal(:quit)
-    :by_terminate => game.signal(:term)
-  }
-}
-
 // Whether the file has the solved first puzzle of seed 1, with these marks in its table.
 fn file_has_work(guess: Movement) -> Bool {
-  saved = read_file_bytes(home_file) else return false
+  saved = read_home_file() else return false
   Progress.decode(saved)?.course_of(1).work_on(1) == Work { guess, best: solution, stars: 2 }
 }
 
@@ -540,18 +451,18 @@ test "a game leaves with all of its work in the file, or says that it couldn't" 
       saved_bytes()
     })
 
-    if meddlings.0 is some(meddling) { _ = meddling.apply(home_path(), versions) }
+    if meddlings.0 is some(meddling) { _ = meddling.apply(home_file, versions) }
     if is_disk_broken { set_disk_fault(:error, optional: true) }
     for _ in 0..presses {
       if not press(game, " ").says_not_saved() { versions.push(saved_bytes()) }
     }
 
     if meddlings.1 is some(meddling) and not is_disk_broken {
-      _ = meddling.apply(home_path(), versions)
+      _ = meddling.apply(home_file, versions)
     }
 
     guess = screen(game).guess()
-    found = read_file_bytes(home_file)
+    found = read_home_file()
     can_save = not is_disk_broken and (found is none or found == versions.last())
     is_kept = can_save or file_has_work(guess)
     leave(game, way)
@@ -560,21 +471,15 @@ test "a game leaves with all of its work in the file, or says that it couldn't" 
       expect not game.terminal_output().contains("missing-piece: Not saved")
     } else {
       expect_unsaved_exit(game)
-      expect read_file_bytes(home_file) == found
+      expect read_home_file() == found
     }
   })
-}
-
-fn listing(arguments: Str = "") -> List<Text> {
-  listed = run_command("--list {arguments}")
-  expect listed.exit_code == 0 and listed.stderr == ""
-  listed.stdout.lines().map(line => "{line}")
 }
 
 test "--list gives each course, and doesn't disturb a game that's open" with scenarios {
   at_home(() => {
     _ = quit(start("--seed 10"))
-    play_first_evening()
+    play_two_puzzles()
     game = start("--seed 9 --puzzle 3")
     _ = press(game, "ttt")
     before = saved_bytes()
@@ -634,7 +539,10 @@ test "a --save name that ends in a slash is refused, and nothing is made" with s
 
     _ = quit(solve_first_puzzle())
     before = saved_bytes()
-    expect_refusal("--save {home_file}/", "\"{home_file}/\" is a name for a folder")
+    expect_refusal(
+      "--save {home_file.display()}/",
+      "\"{home_file.display()}/\" is a name for a folder",
+    )
     expect saved_bytes() == before and io.list_names("/home/ann") == [".missing-piece", ".profile"]
   })
 }
@@ -717,7 +625,7 @@ test "the file gains a course or a place exactly when its puzzle is drawn" (
       var course = Course.new()
       course.keep(1, Work { guess: solution, best: solution, stars: 2 })
       expected.keep(1, course)
-      write_file(home_file, expected.encode())
+      write_home_file(expected)
     }
 
     seed_option = opening.seed.map(seed => "--seed {seed}") else "--new"
@@ -734,7 +642,7 @@ test "the file gains a course or a place exactly when its puzzle is drawn" (
     }
 
     if way is some(chosen) {
-      if is_removed { remove_file(home_file) }
+      if is_removed { remove_home_file() }
       leave(game, chosen)
       expect game.wait_for_exit(2s) == chosen.exit_code
     } else {
@@ -812,7 +720,7 @@ test "a file that leaving makes again has every course in it" with scenarios {
   at_home(() => {
     _ = quit(solve_first_puzzle())
     game = start("--seed 2 --puzzle 3")
-    remove_file(home_file)
+    remove_home_file()
     expect listing() == ["No saved courses"]
     _ = quit(game)
     expect listing() == ["seed 1: 2 stars, puzzle 1", "seed 2: 0 stars, puzzle 3 (last played)"]
@@ -826,7 +734,7 @@ test "a backup is harmless after an edit that was undone" with scenarios {
     _ = press(game, " n p")
     backup = saved_bytes()
     for key in ["c", "u"] { _ = press(game, key) }
-    copy_over(home_path(), backup)
+    copy_over(home_file, backup)
     expect not press(game, " ").says_not_saved()
   })
 }
