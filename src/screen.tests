@@ -5,15 +5,16 @@ import ./diagrams { board_of }
 import ./model
 import ./movement { Cell, Movement }
 
-pub type Screen { rows: List<List<Char>>, underlines: List<List<Bool>> }
+pub type Screen { pub readonly text: Text, rows: List<List<Char>>, underlines: List<List<Bool>> }
 
 pub fn Screen.new(frame: Frame) -> Screen {
-  rows = frame.text().lines().map(line => line.pad_end(200).char_list())
+  text = frame.text()
+  rows = text.lines().map(line => line.pad_end(200).char_list())
   underlines = frame.runs().map(runs => {
     runs.flat_map(run => List.filled(run.text.char_count(), run.style.underline))
   })
 
-  Screen { rows, underlines }
+  Screen { text, rows, underlines }
 }
 
 fn Screen.text_at(self, column: Int, row: Int, width: Int = 1) -> Text {

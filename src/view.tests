@@ -1,59 +1,14 @@
-// A Session runs the view with no terminal.
 import random
 import ./course { Course, Work }
 import ./diagrams { random_movement }
+import ./game { Game, screen_after }
 import ./model
 import ./movement
 import ./player { Player, mark_count }
 import ./playing { model_accepts, wasteful_answer }
 import ./puzzle { Puzzle }
-import ./samples { course_at, three_steps }
+import ./samples { three_steps }
 import ./screen { Screen, modeled_board }
-
-fn window_at(seed: Int, number: Int) -> Window { Window.new(App.new(seed, course_at(number))) }
-
-fn render(edit session: ui.Session, edit window: Window, can_save: Bool = true) -> Frame {
-  session.render((edit provider) => with ui.View = edit provider {
-    show(edit window, _ => can_save)
-  })
-}
-
-// Types the keys all at once, and returns what's drawn a moment later.
-fn frame_after(edit session: ui.Session, edit window: Window, keys: Str) -> Frame {
-  session.send_keys(keys)
-  _ = render(edit session, edit window)
-  session.advance(1ms)
-  render(edit session, edit window)
-}
-
-// Returns the text on the screen after these keys are typed.
-fn screen_after(keys: Str, number: Int = 1, size: (Int, Int) = (80, 24)) -> Text {
-  var window = window_at(1, number), session = ui.Session.new(size)
-  frame_after(edit session, edit window, keys).text()
-}
-
-// A game that goes on from one look at the screen to the next.
-type Game { window: Window, session: ui.Session }
-
-fn Game.new(seed: Int, number: Int) -> Game {
-  Game { window: window_at(seed, number), session: ui.Session.new((80, 24)) }
-}
-
-fn Game.press(edit self, keys: Str) -> Screen {
-  Screen.new(frame_after(edit @session, edit @window, keys))
-}
-
-// Starts again from what would be saved.
-fn Game.restart(edit self) -> Screen {
-  app = App.new(@window.app.seed, @window.app.course())
-  self = Game { window: Window.new(app), session: ui.Session.new((80, 24)) }
-  @press("")
-}
-
-fn Game.resize(edit self, size: (Int, Int)) -> Screen {
-  @session.resize(size)
-  @press("")
-}
 
 // Checks that the boards are the puzzle's, as they come out under the table that's drawn by them.
 fn expect_boards(shown: Screen, puzzle: Puzzle) {
@@ -113,11 +68,10 @@ test "n and p turn the page, and keep the marks on each" {
 }
 
 test "an n that comes just as the last one's puzzle opens isn't left waiting" {
-  var window = window_at(1, 1), session = ui.Session.new((80, 24))
-  session.send_keys("n")
-  _ = render(edit session, edit window)
-  session.advance(1ms)
-  expect frame_after(edit session, edit window, "n").text().contains("Puzzle 3")
+  var game = Game.new(1, 1)
+  _ = game.type_keys("n")
+  game.wait_a_moment()
+  expect game.press("n").text.contains("Puzzle 3")
 }
 
 test "there's no page before the first or after the last" {
@@ -270,13 +224,11 @@ test "an a that came too early doesn't cost the second star" {
 test "after any keys, looks and restarts, the stars are the plain model's" {
   set_time_limit(120s)
   seed = each(0..2)
-  keys = "hjkl   xcbuuaaa{each("", "tr?")}".char_list()
+  keys = "hjkl   xcbuuaaa{each("", "tr?")}"
   var game = Game.new(seed, 1), modeled = Player.new(seed, 1), rng = random.new(seed)
   play(edit game, edit modeled, "khha{keys_for(wasteful_answer(modeled.page().puzzle))}")
   for _ in 0..10 {
-    for _ in 0..rng.below(12) {
-      play(edit game, edit modeled, "{keys[rng.below(keys.size)]}")
-    }
+    play(edit game, edit modeled, some_keys(edit rng, keys, fewer_than: 12))
 
     modeled.restart()
     expect_screen(game.restart(), modeled)
@@ -300,18 +252,18 @@ test "? shows the help, and the key that closes it edits nothing" {
 test "after any keys, the ticks on the screen are the plain model's" (presses: List<u8>) {
   set_time_limit(120s)
   keys = "hjklhjkl     xcut\t16np?"
-  var window = window_at(1, 2), session = ui.Session.new((80, 24))
+  var game = Game.new(1, 2)
   for choice in presses.first_items(40) {
     at = choice % keys.size
-    frame = frame_after(edit session, edit window, keys[at..at + 1])
-    app = window.app
+    shown = game.press(keys[at..at + 1])
+    app = game.window.app
     if app.is_help_open { continue }
 
     examples = app.attempt().puzzle.examples
     right =
       examples.count(each => model.verdict(each.board, app.attempt().guess) == each.label.name)
-    expect frame.text().count("✓") == right
-    expect frame.text().contains("Solved") == (right == examples.size)
+    expect shown.text.count("✓") == right
+    expect shown.text.contains("Solved") == (right == examples.size)
   }
 }
 
@@ -363,19 +315,29 @@ fn play(edit game: Game, edit modeled: Player, keys: Str) {
   }
 }
 
+// A key that's in `choices` several times is drawn more often.
+fn random_keys(edit rng: random.Rng, choices: Str, count: Size) -> Text {
+  keys = choices.char_list()
+  List.filled_by(count, _ => "{keys[rng.below(keys.size)]}").join("")
+}
+
+// A random number of random keys.
+fn some_keys(edit rng: random.Rng, choices: Str, fewer_than: Int) -> Text {
+  count = rng.below(fewer_than)
+  random_keys(edit rng, choices, count)
+}
+
 test "through a long game, the whole page is the plain model's after every key" {
   set_time_limit(120s)
   first = each(1, 4, 11)
-  keys = "hjklhjkl      xcbbaauuuttt\t\t13469?z".char_list()
+  keys = "hjklhjkl      xcbbaauuuttt\t\t13469?z"
   var game = Game.new(4, first), modeled = Player.new(4, first), rng = random.new(first)
 
   // Random keys rarely solve a puzzle, so the game starts by solving one, over par and then at par.
   puzzle = modeled.page().puzzle
   play(edit game, edit modeled, "khh{keys_for(wasteful_answer(puzzle))}c{keys_for(puzzle.answer)}")
   for turn in "pnnppn".chars {
-    for _ in 0..30 {
-      play(edit game, edit modeled, "{keys[rng.below(keys.size)]}")
-    }
+    play(edit game, edit modeled, random_keys(edit rng, keys, 30))
 
     play(edit game, edit modeled, "z{turn}")
   }
@@ -388,13 +350,11 @@ test "through a long game, the whole page is the plain model's after every key" 
 test "a game that's started again and again keeps all but its undo history and its cursor" {
   set_time_limit(120s)
   seed = each(0..3)
-  keys = "hjkl   xcbbauutttnp".char_list()
+  keys = "hjkl   xcbbauutttnp"
   var game = Game.new(seed, 1), modeled = Player.new(seed, 1), rng = random.new(seed)
   play(edit game, edit modeled, "khh{keys_for(modeled.page().puzzle.answer)}")
   for _ in 0..20 {
-    for _ in 0..rng.below(10) {
-      play(edit game, edit modeled, "{keys[rng.below(keys.size)]}")
-    }
+    play(edit game, edit modeled, some_keys(edit rng, keys, fewer_than: 10))
 
     modeled.restart()
     expect_screen(game.restart(), modeled)
@@ -404,28 +364,26 @@ test "a game that's started again and again keeps all but its undo history and i
 test "keys that are typed ahead do what they would one at a time" {
   set_time_limit(120s)
   seed = each(0..3)
-  keys = "hjkl   xcbaut\t14nnnpppp?z".char_list()
+  keys = "hjkl   xcbaut\t14nnnpppp?z"
   var game = Game.new(seed, 2), modeled = Player.new(seed, 2), rng = random.new(seed)
   for _ in 0..30 {
-    typed = List.filled_by(rng.below(8), _ => keys[rng.below(keys.size)])
-    for key in typed { modeled.press(key) }
-    expect_screen(game.press(typed.map(key => "{key}").join("")), modeled)
+    typed = some_keys(edit rng, keys, fewer_than: 8)
+    for key in typed.chars { modeled.press(key) }
+    expect_screen(game.press(typed), modeled)
   }
 }
 
 test "as the terminal shrinks and grows, keys act only on the page that's in sight" {
   set_time_limit(120s)
   seed = each(0..3)
-  keys = "hjkl   xcbautt\t13np??z".char_list()
+  keys = "hjkl   xcbautt\t13np??z"
   small_sizes = [(79, 24), (80, 23), (30, 2), (200, 10)]
   var game = Game.new(seed, 2), modeled = Player.new(seed, 2), rng = random.new(seed)
   for _ in 0..40 {
     for size in [small_sizes[rng.below(small_sizes.size)], (80, 24)] {
       modeled.is_terminal_small = size != (80, 24)
       expect_screen(game.resize(size), modeled)
-      for _ in 0..rng.below(5) {
-        play(edit game, edit modeled, "{keys[rng.below(keys.size)]}")
-      }
+      play(edit game, edit modeled, some_keys(edit rng, keys, fewer_than: 5))
     }
   }
 }
@@ -433,14 +391,14 @@ test "as the terminal shrinks and grows, keys act only on the page that's in sig
 test "through visits to the record, every page is the plain model's" {
   set_time_limit(120s)
   seed = each(0..3)
-  puzzle_keys = "hjkl  xcbauttnnp".char_list()
-  record_keys = "kkkkjj tbacunp?".char_list()
+  puzzle_keys = "hjkl  xcbauttnnp"
+  record_keys = "kkkkjj tbacunp?"
   var game = Game.new(seed, 1), modeled = Player.new(seed, 1), rng = random.new(seed)
   play(edit game, edit modeled, "khh{keys_for(modeled.page().puzzle.answer)}n")
   for leaving in "\rr".repeat(8).chars {
-    on_puzzle = List.filled_by(rng.below(8), _ => "{puzzle_keys[rng.below(puzzle_keys.size)]}")
-    on_record = List.filled_by(rng.below(5), _ => "{record_keys[rng.below(record_keys.size)]}")
-    play(edit game, edit modeled, "{on_puzzle.join("")}r{on_record.join("")}{leaving}")
+    on_puzzle = some_keys(edit rng, puzzle_keys, fewer_than: 8)
+    on_record = some_keys(edit rng, record_keys, fewer_than: 5)
+    play(edit game, edit modeled, "{on_puzzle}r{on_record}{leaving}")
   }
 }
 
@@ -467,7 +425,7 @@ test "a long record scrolls as needed, and stops at its ends" {
   var course = Course.new()
   for number in reverse 1..1001 { course.keep(number, Work { has_had_hint: true }) }
   course.open_number = 500
-  var game = Game { window: Window.new(App.new(1, course)), session: ui.Session.new((80, 24)) }
+  var game = Game.of_course(1, course)
 
   for (keys, first, selected) in [
     ("r", 482, 500),
@@ -496,7 +454,7 @@ test "q quits, whatever is on the screen" {
   _ = game.press(each("", "?", "r"))
   _ = game.resize(each((80, 24), (79, 24)))
   _ = game.press("q")
-  expect game.session.has_quit()
+  expect game.has_quit()
 }
 
 test "the other keys for an action do the same" {
@@ -553,31 +511,24 @@ test "the teacher offers to show a piece that differs from the player's" {
 }
 
 test "an edit isn't drawn until it has been saved, and keys that come together share a save" {
-  var window = window_at(1, 1), session = ui.Session.new((80, 24)), saves = List<Course>()
-  before = render(edit session, edit window).text()
-  session.send_keys("tt")
-  expect render(edit session, edit window).text() == before
+  var game = Game.new(1, 1)
+  before = game.draw().text
+  saves_before = game.saves.size
+  expect game.type_keys("tt") == before
 
-  session.advance(1ms)
-  after = session.render((edit provider) => with ui.View = edit provider {
-    show(edit window, course => {
-      saves.push(course)
-      true
-    })
-  })
-
-  expect after.text().contains("★☆") and saves.size == 1
-  expect saves[0].work_on(1) is Work { stars: 1, has_had_hint: true, .. }
+  game.wait_a_moment()
+  expect game.draw().stars() == "★☆" and game.saves.size == saves_before + 1
+  expect game.saves[saves_before].work_on(1) is Work { stars: 1, has_had_hint: true, .. }
 }
 
 test "after a save fails, the top line of every page says so, beside the place and the total" {
   number = each(1, 999_999_999_999, Int.max_value())
   (keys, place) = each(("t", "Puzzle {number}: "), ("tr", "Seed 1"), ("t?", "How to play"))
-  var window = window_at(1, number), session = ui.Session.new((80, 24))
-  session.send_keys(keys)
-  _ = render(edit session, edit window)
-  session.advance(1ms)
-  top_line = Screen.new(render(edit session, edit window, can_save: false)).top_line()
+  var game = Game.new(1, number)
+  _ = game.type_keys(keys)
+  game.wait_a_moment()
+  game.can_save = false
+  top_line = game.draw().top_line()
   expect top_line.contains("Not saved ") and top_line.contains(place)
   expect top_line.ends_with(if keys == "t?" { "go back" } else { " ★ 0" })
 }
