@@ -26,3 +26,16 @@ pub fn wasteful_answer(puzzle: Puzzle) -> Movement {
 
   panic("every extra mark spoils a board")
 }
+
+// The keys that enter a table, starting and ending with the cursor at the top left.
+pub fn keys_for(wanted: Movement) -> Text {
+  var keys = ""
+  for cell, mark in wanted.marks {
+    if mark is :blank { continue }
+    keys.add("j".repeat(cell / 5) + "l".repeat(cell % 5))
+    keys.add(if mark is :slide { "  " } else { " " })
+    keys.add("kkkkhhhh")
+  }
+
+  keys
+}

@@ -4,6 +4,7 @@ import ./board { Board }
 import ./diagrams { board_of }
 import ./model
 import ./movement { Cell, Movement }
+import ./puzzle { Puzzle }
 
 pub type Screen { pub readonly text: Text, rows: List<List<Char>>, underlines: List<List<Bool>> }
 
@@ -159,4 +160,21 @@ pub fn modeled_board(number: Int, board: Board, label: Str, guess: Movement) -> 
   verdict = model.verdict(board, guess)
   outcome = if verdict == label { "✓ {verdict}" } else { "✗ now {verdict}" }
   DrawnBoard { title: "{number} {label.upper_ascii()}", board, signs, outcome }
+}
+
+// Checks that the boards are the puzzle's, as they come out under the table that's drawn by them.
+pub fn expect_boards(shown: Screen, puzzle: Puzzle) {
+  boards = shown.boards()
+  guess = shown.guess()
+  expect boards.size == puzzle.examples.size
+  for index, example in puzzle.examples {
+    expect boards[index] == modeled_board(index + 1, example.board, example.label.name, guess)
+  }
+}
+
+// Checks that this board is pointed at, and that it's the one that the teacher explains.
+pub fn expect_focus(shown: Screen, index: Int) {
+  explanation = model.explanation(shown.boards()[index].board, shown.guess())
+  expect shown.pointed_boards() == [index]
+  expect shown.explanation() == "Board {index + 1}: {explanation}"
 }
