@@ -11,6 +11,24 @@ import ./machine {
   saved_bytes, screen, solve_first_puzzle, start,
 }
 
+test "the first puzzle in README.md goes as it says" with scenarios {
+  at_home(() => {
+    game = start("--no-save --seed 1")
+    for (keys, outcomes) in [
+      ("", "✗ now safe, ✓ safe, ✗ now safe"),
+      (" ", "✗ now safe, ✓ safe, ✓ check"),
+      ("jjl ", "✓ checkmate, ✓ safe, ✓ check"),
+    ] {
+      expect press(game, keys).boards().map(board => board.outcome).join(", ") == outcomes
+    }
+
+    solved = screen(game)
+    expect solved.stars() == "★★" and solved.marks_and_par() == "2 marks, par 2"
+    expect solved.comment() == "Solved at par! The very piece I had in mind. Press n to go on."
+    expect quit(game) == "You earned 2 stars. To carry on, run with --no-save --seed 1 --puzzle 1"
+  })
+}
+
 test "options that contradict each other are a usage error" with scenarios {
   at_home(() => {
     expect run_command(each("--new --seed 1", "--save other --no-save")).exit_code == 2
