@@ -33,7 +33,7 @@
 - A course counts as played once its puzzle is on the screen, and is saved just before that's drawn. Until then, neither the course last played nor any open puzzle changes in the file. A game that found no file makes one with no courses, so that it has the file to itself.
 - A second game on a file that's in use says so and exits 1. A killed game doesn't block the next.
 - A save that fails is tried again after each key and every second.
-- If the file is removed during play, the next save makes it again with every course in it.
+- If the file is removed during play, the next save makes it again with every course in it. If it has other contents, however they got there, the save fails.
 - A `--save` name that ends in a slash, or a link to such a name, is refused before the screen is taken over. The game names it, exits 1 and makes nothing.
 - A `--save` file whose folder is missing, or that may be read but not written, is a save that fails. The folder isn't made. A home folder that doesn't exist counts as none.
 - A puzzle's saved stars are worked out again from its tables when it's opened, though its best table earns no more than was saved. That changes nothing unless the file was forged.
